@@ -1,0 +1,3 @@
+# critpath
+
+Finds the chain of operations that determined when a request or a build finished. See SPEC.md.
