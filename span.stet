@@ -1,0 +1,32 @@
+// What a caller passes in, and the ways in which it can be refused.
+
+// One recorded operation. Times are in any one unit, such as nanoseconds since 1970.
+pub data Span {
+  id: Text,
+  // The id of the span that started this one. Only the root has none.
+  parent: Text? = none,
+  start: Int,
+  end: Int,
+  // False if the parent carried on without waiting for this span to finish.
+  is_awaited: Bool = true,
+}
+
+// Why a trace was refused. A case that holds text names the span at fault, by its id.
+pub type Problem =
+  | no_root
+  | second_root(Text)
+  | duplicate_id(Text)
+  | unknown_parent(Text)
+  | own_ancestor(Text)
+
+Problem is Shown {
+  fn text(self) -> Text {
+    match self {
+      :no_root => "the trace has no root, which is a span without a parent"
+      :second_root(id) => "span {id} has no parent, but the trace already has a root"
+      :duplicate_id(id) => "more than one span has the id {id}"
+      :unknown_parent(id) => "the parent of span {id} isn't in the trace"
+      :own_ancestor(id) => "span {id} is its own ancestor"
+    }
+  }
+}
