@@ -18,6 +18,8 @@ pub type Problem =
   | duplicate_id(Text)
   | unknown_parent(Text)
   | own_ancestor(Text)
+  | ends_before_start(Text)
+  | out_of_range(Text)
 
 Problem is Shown {
   fn text(self) -> Text {
@@ -27,6 +29,8 @@ Problem is Shown {
       :duplicate_id(id) => "more than one span has the id {id}"
       :unknown_parent(id) => "the parent of span {id} isn't in the trace"
       :own_ancestor(id) => "span {id} is its own ancestor"
+      :ends_before_start(id) => "span {id} ends before it starts"
+      :out_of_range(id) => "span {id} has a duration, shift or corrected time that exceeds 64 bits"
     }
   }
 }

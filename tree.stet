@@ -33,6 +33,43 @@ pub fn Tree.new(spans: [Span]) -> Tree fails Problem {
   Tree { root, parents, depths: find_depths(spans, parents) }
 }
 
+// Returns every position, with each parent somewhere before its children.
+pub fn Tree.parents_first(self) -> List<Size> {
+  claim every at in result { at < @parents.size }
+  claim every at in 0..@parents.size { result.has(at) }
+  claim every step, at in result {
+    if @parents[at] is some(parent) {
+      any earlier in 0..step { result[earlier] == parent }
+    }
+  }
+
+  claim every later in 0..result.size {
+    every earlier in 0..=later { @parents[result[earlier]] != some(result[later]) }
+  }
+
+  var order: List<Size> = List.filled_by(@parents.size, at => at)
+  prove every at in 0..@parents.size { order[at] == at and order.has(at) }
+  order.sort_by_int(at => @depths[at])
+  prove every at in 0..@parents.size { order.has(at) }
+  prove every at in order { at < @parents.size }
+  prove every step, at in order {
+    if @parents[at] is some(parent) {
+      any earlier in 0..step { order[earlier] == parent }
+    }
+  } by {
+    if @parents[at] is some(parent) { comes_earlier(order, @depths, parent, step) }
+  }
+
+  order
+}
+
+proof fn comes_earlier(order: [Size], depths: [Int], shallower: Size, step: Int) {
+  require every at in order { at < depths.size }
+  require order.sorted((a, b) => depths[a] < depths[b])
+  require order.has(shallower), 0 <= step < order.size, depths[shallower] < depths[order[step]]
+  claim any earlier in 0..step { order[earlier] == shallower }
+}
+
 fn find_parents(spans: [Span]) -> List<Size?> fails Problem {
   claim if succeeds { result.size == spans.size }
   claim if succeeds {

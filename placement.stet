@@ -1,0 +1,115 @@
+// Puts every span on the root's clock.
+import ./interval { Interval }
+import ./span { Problem, Span }
+import ./tree { Tree }
+
+// Where a span ended up.
+pub data Placement {
+  // What was added to its recorded times.
+  shift: Int,
+  // Its times on the root's clock.
+  corrected: Interval,
+}
+
+// Says that a span was only moved, and by the amount that's reported.
+pub spec fn is_rigid_move(span: Span, placed: Placement) -> Bool {
+  placed.corrected.start == span.start + placed.shift
+    and placed.corrected.end - placed.corrected.start == span.end - span.start
+}
+
+// Says that a child doesn't begin before its parent, and is inside it if it was awaited and can be.
+pub spec fn is_corrected(span: Span, placed: Placement, parent: Placement) -> Bool {
+  parent.corrected.start <= placed.corrected.start
+    and if span.is_awaited and span.end - span.start <= parent.corrected.duration() {
+      placed.corrected.end <= parent.corrected.end
+    }
+}
+
+// Says that a child's recorded times are no reason to doubt its clock, given its parent's.
+pub spec fn agrees_with(child: Span, parent: Span) -> Bool {
+  parent.start <= child.start and (child.end <= parent.end or not child.is_awaited)
+}
+
+// Says all that's promised of the span at `at`.
+pub spec fn is_well_placed(spans: [Span], tree: Tree, placements: [Placement], at: Int) -> Bool {
+  spans.size == tree.parents.size == placements.size
+    and 0 <= at < spans.size
+    and is_rigid_move(spans[at], placements[at])
+    and if tree.parents[at] is some(parent) {
+      is_corrected(spans[at], placements[at], placements[parent])
+        and if agrees_with(spans[at], spans[parent]) {
+          placements[at].shift == placements[parent].shift
+        }
+    } else {
+      placements[at].shift == 0
+    }
+}
+
+// Returns a placement for each span, in the same order.
+pub fn place_all(spans: [Span], tree: Tree) -> List<Placement> fails Problem {
+  proved require tree.parents.size == spans.size
+  claim if succeeds { result.size == spans.size }
+  claim if succeeds {
+    every at in 0..spans.size { is_well_placed(spans, tree, result, at) }
+  }
+
+  // Every placement but the root's is replaced below.
+  var placements = List.filled(spans.size, place_root(spans[tree.root]))
+  order = tree.parents_first()
+  for done, at in order {
+    invariant placements.size == spans.size
+    invariant is_well_placed(spans, tree, placements, tree.root)
+    invariant every step in 0..done { is_well_placed(spans, tree, placements, order[step]) }
+
+    if tree.parents[at] is some(parent) {
+      prove is_well_placed(spans, tree, placements, parent)
+      placements[at] = place_child(spans[at], placements[parent])
+    }
+  }
+
+  placements
+}
+
+fn recorded_interval(span: Span) -> Interval fails Problem {
+  if span.end < span.start { fail Problem.ends_before_start(span.id) }
+  if span.end.checked_sub(span.start) is none { fail Problem.out_of_range(span.id) }
+  Interval { start: span.start, end: span.end }
+}
+
+fn place_root(span: Span) -> Placement fails Problem {
+  Placement { shift: 0, corrected: recorded_interval(span) }
+}
+
+fn place_child(span: Span, parent: Placement) -> Placement fails Problem {
+  recorded = recorded_interval(span)
+  start = corrected_start(recorded, span.is_awaited, parent)
+  shift = Int.of(start - recorded.start) else fail Problem.out_of_range(span.id)
+  end = recorded.end.checked_add(shift) else fail Problem.out_of_range(span.id)
+  Placement { shift, corrected: Interval { start: recorded.start + shift, end } }
+}
+
+// A child is taken to be on its parent's clock, so a branch moves as one. If that's impossible, it
+// moves only as far as it has to, since nothing says how much further it really was.
+fn corrected_start(recorded: Interval, is_awaited: Bool, parent: Placement) -> i128 {
+  duration = recorded.duration()
+  around = parent.corrected
+  inherited = i128(recorded.start) + parent.shift
+  if is_plausible(inherited, duration, is_awaited, around) { return inherited }
+
+  if inherited < around.start or duration > around.duration() {
+    around.start
+  } else {
+    around.end - duration
+  }
+}
+
+// Says whether a child could have begun at `start`, with no clock to blame.
+fn is_plausible(start: i128, duration: Int, is_awaited: Bool, parent: Interval) -> Bool {
+  if start < parent.start { return false }
+  if not is_awaited { return true }
+
+  // No shift would make this child fit, so the parent must have stopped waiting for it.
+  if duration > parent.duration() { return start < parent.end }
+
+  start <= parent.end - duration
+}

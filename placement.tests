@@ -1,0 +1,64 @@
+fn place(spans: [Span]) -> List<Placement> { place_all(spans, Tree(spans)) }
+
+fn root(start: Int, end: Int) -> Span { Span { id: "root", start, end } }
+
+fn child(id: Str, parent: Str, start: Int, end: Int) -> Span { Span { id, parent, start, end } }
+
+// Returns the shift of a child whose parent ran from 100 to 200.
+fn shift_of(start: Int, end: Int, is_awaited: Bool = true) -> Int {
+  place([root(100, 200), Span { id: "child", parent: "root", start, end, is_awaited }])[1].shift
+}
+
+test "a child that's inside its parent stays where it is" {
+  expect shift_of(120, 180) == 0
+  expect shift_of(100, 200) == 0
+  expect shift_of(200, 200) == 0
+}
+
+test "a child that could fit is moved just far enough" {
+  expect shift_of(99, 130) == 1
+  expect shift_of(-900, -870) == 1000
+  expect shift_of(170, 201) == -1
+  expect shift_of(5000, 5030) == -4830
+  expect shift_of(150, 250) == -50
+}
+
+test "a child that's too long to fit is only moved if it didn't begin during its parent" {
+  expect shift_of(100, 201) == 0
+  expect shift_of(199, 400) == 0
+  expect shift_of(90, 300) == 10
+  expect shift_of(200, 400) == -100
+}
+
+test "work that wasn't awaited may run late, but can't begin before its parent" {
+  expect shift_of(190, 220, is_awaited: false) == 0
+  expect shift_of(900, 950, is_awaited: false) == 0
+  expect shift_of(60, 90, is_awaited: false) == 40
+}
+
+test "a branch moves as one, and a second skewed clock inside it is corrected too" {
+  placements = place([
+    child("disk", "query", 7000, 7005),
+    child("query", "api", 1030, 1050),
+    child("api", "root", 1000, 1080),
+    root(0, 100),
+  ])
+
+  expect placements.map(placed => placed.shift) == [-6935, -980, -980, 0]
+  expect placements[0].corrected == Interval { start: 65, end: 70 }
+}
+
+test "a span that ends before it starts is refused" {
+  expect place([root(5, 4)]) fails :ends_before_start("root")
+  expect place([root(0, 9), child("a", "root", 5, 4)]) fails :ends_before_start("a")
+}
+
+test "times can use all 64 bits, and are refused only if an answer wouldn't fit" {
+  low = Int.min_value()
+  high = Int.max_value()
+  expect place([root(low, -1), child("a", "root", low, low + 1)])[1].shift == 0
+  expect place([root(0, 9), child("a", "root", high - 1, high)])[1].shift == 9 - high
+  expect place([root(low, 0)]) fails :out_of_range("root")
+  expect place([root(0, 9), child("a", "root", low, low + 1)]) fails :out_of_range("a")
+  expect place([root(high - 1, high), child("a", "root", 0, 2)]) fails :out_of_range("a")
+}
