@@ -88,14 +88,18 @@ fn place_child(span: Span, parent: Placement) -> Placement fails Problem {
   Placement { shift, corrected: Interval { start: recorded.start + shift, end } }
 }
 
-// A child is taken to be on its parent's clock, so a branch moves as one. If that's impossible, it
-// moves only as far as it has to, since nothing says how much further it really was.
 fn corrected_start(recorded: Interval, is_awaited: Bool, parent: Placement) -> i128 {
   duration = recorded.duration()
   around = parent.corrected
+
+  // A child is taken to be on its parent's clock, so that a branch moves as one.
   inherited = i128(recorded.start) + parent.shift
   if is_plausible(inherited, duration, is_awaited, around) { return inherited }
 
+  // A host with a bad clock often calls hosts with good ones, whose times need no correction.
+  if is_plausible(recorded.start, duration, is_awaited, around) { return recorded.start }
+
+  // Otherwise it moves only as far as it has to, since nothing says how much further it really was.
   if inherited < around.start or duration > around.duration() {
     around.start
   } else {

@@ -48,6 +48,17 @@ test "a branch moves as one, and a second skewed clock inside it is corrected to
   expect placements[0].corrected == Interval { start: 65, end: 70 }
 }
 
+test "calls from a skewed host to one on the root's clock keep their times, and so their order" {
+  placements = place([
+    root(0, 100),
+    child("api", "root", 1005, 1095),
+    child("read", "api", 20, 50),
+    child("write", "api", 55, 90),
+  ])
+
+  expect placements.map(placed => placed.shift) == [0, -995, 0, 0]
+}
+
 test "a span that ends before it starts is refused" {
   expect place([root(5, 4)]) fails :ends_before_start("root")
   expect place([root(0, 9), child("a", "root", 5, 4)]) fails :ends_before_start("a")
