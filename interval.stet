@@ -2,3 +2,22 @@
 pub data Interval { start: Int, end: Int } where 0 <= i128(end) - start <= Int.max_value()
 
 pub fn Interval.duration(self) -> Int { @end - @start }
+
+pub fn Interval.has(self, time: Int) -> Bool { @start <= time < @end }
+
+pub fn Interval.contains(self, other: Interval) -> Bool {
+  @start <= other.start and other.end <= @end
+}
+
+// Returns the part that's inside `bounds`. If there is none, the result is empty and at their
+// nearer edge.
+pub fn Interval.clipped_to(self, bounds: Interval) -> Interval {
+  claim bounds.contains(result)
+  claim if bounds.contains(self) { result == self }
+  claim every time: Int { result.has(time) == (@has(time) and bounds.has(time)) }
+
+  Interval {
+    start: @start.clamp(bounds.start, bounds.end),
+    end: @end.clamp(bounds.start, bounds.end),
+  }
+}

@@ -1,4 +1,4 @@
-// Puts every span on the root's clock.
+// Puts every span on the root's clock, and clips it to its parent.
 import ./interval { Interval }
 import ./span { Problem, Span }
 import ./tree { Tree }
@@ -9,6 +9,8 @@ pub data Placement {
   shift: Int,
   // Its times on the root's clock.
   corrected: Interval,
+  // The part of that which is inside all of its ancestors. Only this part can get the blame.
+  clipped: Interval,
 }
 
 // Says that a span was only moved, and by the amount that's reported.
@@ -37,11 +39,13 @@ pub spec fn is_well_placed(spans: [Span], tree: Tree, placements: [Placement], a
     and is_rigid_move(spans[at], placements[at])
     and if tree.parents[at] is some(parent) {
       is_corrected(spans[at], placements[at], placements[parent])
+        and placements[at].clipped
+          == placements[at].corrected.clipped_to(placements[parent].clipped)
         and if agrees_with(spans[at], spans[parent]) {
           placements[at].shift == placements[parent].shift
         }
     } else {
-      placements[at].shift == 0
+      placements[at].shift == 0 and placements[at].clipped == placements[at].corrected
     }
 }
 
@@ -77,7 +81,8 @@ fn recorded_interval(span: Span) -> Interval fails Problem {
 }
 
 fn place_root(span: Span) -> Placement fails Problem {
-  Placement { shift: 0, corrected: recorded_interval(span) }
+  recorded = recorded_interval(span)
+  Placement { shift: 0, corrected: recorded, clipped: recorded }
 }
 
 fn place_child(span: Span, parent: Placement) -> Placement fails Problem {
@@ -85,7 +90,8 @@ fn place_child(span: Span, parent: Placement) -> Placement fails Problem {
   start = corrected_start(recorded, span.is_awaited, parent)
   shift = Int.of(start - recorded.start) else fail Problem.out_of_range(span.id)
   end = recorded.end.checked_add(shift) else fail Problem.out_of_range(span.id)
-  Placement { shift, corrected: Interval { start: recorded.start + shift, end } }
+  corrected = Interval { start: recorded.start + shift, end }
+  Placement { shift, corrected, clipped: corrected.clipped_to(parent.clipped) }
 }
 
 fn corrected_start(recorded: Interval, is_awaited: Bool, parent: Placement) -> i128 {

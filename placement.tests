@@ -59,6 +59,20 @@ test "calls from a skewed host to one on the root's clock keep their times, and 
   expect placements.map(placed => placed.shift) == [0, -995, 0, 0]
 }
 
+test "what still sticks out is clipped, along with the work inside that part" {
+  placements = place([
+    root(0, 100),
+    child("slow", "root", 60, 300),
+    child("early", "slow", 70, 80),
+    child("across", "slow", 90, 120),
+    child("late", "slow", 200, 250),
+  ])
+
+  expect placements.all(placed => placed.shift == 0)
+  expect placements.map(placed => (placed.clipped.start, placed.clipped.end))
+    == [(0, 100), (60, 100), (70, 80), (90, 100), (100, 100)]
+}
+
 test "a span that ends before it starts is refused" {
   expect place([root(5, 4)]) fails :ends_before_start("root")
   expect place([root(0, 9), child("a", "root", 5, 4)]) fails :ends_before_start("a")
