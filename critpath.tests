@@ -1,0 +1,77 @@
+fn root(start: Int, end: Int) -> Span { Span { id: "root", start, end } }
+
+fn child(id: Str, parent: Str, start: Int, end: Int) -> Span { Span { id, parent, start, end } }
+
+fn background(id: Str, parent: Str, start: Int, end: Int) -> Span {
+  Span { id, parent, start, end, is_awaited: false }
+}
+
+fn path(spans: [Span]) -> Text {
+  analyze(spans).timeline
+    .map(segment => "{spans[segment.span].id} {segment.during.start}..{segment.during.end}")
+    .join(", ")
+}
+
+test "a root with no children is to blame for all of its time" {
+  expect path([root(-5, 5)]) == "root -5..5"
+  expect path([Span { ..root(0, 5), is_awaited: false }]) == "root 0..5"
+}
+
+test "a root that takes no time has an empty timeline" {
+  expect path([root(5, 5), child("a", "root", 5, 9)]) == ""
+}
+
+test "children in sequence are all followed, and the gaps go to the parent" {
+  spans = [
+    root(0, 100),
+    child("a", "root", 10, 30),
+    child("b", "root", 30, 50),
+    child("c", "root", 60, 90),
+  ]
+  expect path(spans) == "root 0..10, a 10..30, b 30..50, root 50..60, c 60..90, root 90..100"
+}
+
+test "of children that overlap, only the last to finish is followed" {
+  spans = [root(0, 100), child("a", "root", 0, 60), child("b", "root", 10, 100)]
+  expect path(spans) == "root 0..10, b 10..100"
+}
+
+test "the walk goes down into a child, and comes back up through several levels at once" {
+  spans = [
+    root(0, 100),
+    child("first", "root", 0, 20),
+    child("api", "root", 20, 100),
+    child("pool", "api", 20, 70),
+    child("query", "pool", 20, 60),
+  ]
+
+  expect path(spans) == "first 0..20, query 20..60, pool 60..70, api 70..100"
+}
+
+test "a tie goes to the child that began first, and then to the one that's listed first" {
+  spans = [root(0, 9), child("a", "root", 5, 9), child("b", "root", 2, 9), child("c", "root", 2, 9)]
+  expect path(spans) == "root 0..2, b 2..9"
+}
+
+test "a child that takes no time doesn't split its parent's segment" {
+  expect path([root(0, 9), child("mark", "root", 4, 4)]) == "root 0..9"
+}
+
+test "work that wasn't awaited isn't blamed, and nor is what it awaited" {
+  spans = [
+    root(0, 100),
+    child("query", "root", 10, 40),
+    background("mail", "root", 20, 100),
+    child("smtp", "mail", 50, 100),
+  ]
+
+  expect path(spans) == "root 0..10, query 10..40, root 40..100"
+}
+
+test "the walk uses times that have been corrected and clipped" {
+  skewed = [root(0, 100), child("api", "root", 1000, 1080), child("query", "api", 1010, 1070)]
+  expect path(skewed) == "root 0..20, api 20..30, query 30..90, api 90..100"
+
+  abandoned = [root(0, 100), child("slow", "root", 60, 300), child("late", "slow", 200, 250)]
+  expect path(abandoned) == "root 0..60, slow 60..100"
+}
