@@ -5,7 +5,7 @@ pub module
 import ./interval
 import ./placement
 import ./span
-import ./tree { Tree }
+import ./tree { Tree, is_parent }
 import ./walk
 
 pub type Span = span.Span
@@ -24,6 +24,32 @@ pub data Analysis {
 
 // Finds the critical path through one tree of spans, which may be listed in any order.
 pub fn analyze(spans: [Span]) -> Analysis fails Problem {
+  // The tree that the other claims speak of is the one that the ids describe.
+  claim if succeeds {
+    result.placements.size == spans.size
+      and every at, recorded in spans { is_parent(spans, recorded, Tree(spans).parents[at]) }
+  }
+
+  claim if succeeds {
+    every recorded in spans {
+      if recorded.parent is none {
+        walk.covers_exactly(result.timeline, Interval { start: recorded.start, end: recorded.end })
+      }
+    }
+  }
+
+  claim if succeeds {
+    every segment in result.timeline {
+      walk.is_fair(spans, Tree(spans), result.placements, segment)
+    }
+  }
+
+  claim if succeeds {
+    every at in 0..spans.size {
+      placement.is_well_placed(spans, Tree(spans), result.placements, at)
+    }
+  }
+
   tree = Tree(spans)
   placements = placement.place_all(spans, tree)
   timeline = walk.find_timeline(spans, tree, placements)

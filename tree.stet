@@ -8,6 +8,7 @@ pub type Tree {
   pub readonly depths: List<Int>,
 }
   claim @root < @parents.size and @depths.size == @parents.size
+  claim every depth in @depths { depth >= 0 }
   claim every at, parent in @parents { (parent is none) == (at == @root) }
   claim every at, parent in @parents {
     if parent is some(above) { above < @parents.size and @depths[above] < @depths[at] }
@@ -112,14 +113,18 @@ fn find_root(spans: [Span]) -> Size fails Problem {
 
 // Says that each depth that's known is one more than the parent's, which is known too.
 spec fn are_consistent(parents: [Size?], depths: [Int?]) -> Bool {
-  depths.size == parents.size and every at, parent in parents {
-    if parent is some(above) {
-      above < parents.size
-        and if depths[at] is some(depth) {
-          depths[above] is some(above_depth) and depth == above_depth + 1
-        }
+  depths.size == parents.size
+    and (every known in depths {
+      if known is some(depth) { depth >= 0 }
+    })
+    and every at, parent in parents {
+      if parent is some(above) {
+        above < parents.size
+          and if depths[at] is some(depth) {
+            depths[above] is some(above_depth) and depth == above_depth + 1
+          }
+      }
     }
-  }
 }
 
 fn find_depths(spans: [Span], parents: [Size?]) -> List<Int> fails Problem {
@@ -128,7 +133,10 @@ fn find_depths(spans: [Span], parents: [Size?]) -> List<Int> fails Problem {
     if parent is some(above) { above < parents.size }
   }
 
-  claim if succeeds { result.size == parents.size }
+  claim if succeeds {
+    result.size == parents.size and every depth in result { depth >= 0 }
+  }
+
   claim if succeeds {
     every at, parent in parents {
       if parent is some(above) { result[above] < result[at] }

@@ -10,29 +10,99 @@ pub data Segment { span: Size, during: Interval }
 // A child that the walk may follow.
 data Candidate { parent: Size, span: Size, during: Interval }
 
+// Says that there's a placement for each span, and that each child's is inside its parent's.
+pub spec fn is_nested(spans: [Span], tree: Tree, placements: [Placement]) -> Bool {
+  spans.size == tree.parents.size == placements.size and every at, parent in tree.parents {
+    if parent is some(above) { placements[above].clipped.contains(placements[at].clipped) }
+  }
+}
+
+// Says that the segments run from the start of `whole` to its end, each beginning where the one
+// before it ended, and that none is empty.
+pub spec fn covers_exactly(timeline: [Segment], whole: Interval) -> Bool {
+  (every segment in timeline { segment.during.start < segment.during.end })
+    and (every i in 1..timeline.size { timeline[i - 1].during.end == timeline[i].during.start })
+    and if timeline.size == 0 {
+      whole.start == whole.end
+    } else {
+      timeline[0].during.start == whole.start
+        and timeline[timeline.size - 1].during.end == whole.end
+    }
+}
+
+// Says that every span on the way down from the root to this one was awaited.
+pub spec fn is_awaited_by_root(spans: [Span], tree: Tree, at: Int) -> Bool {
+  decreases tree.depths.get(at) else 0
+
+  if not (0 <= at < spans.size and at < tree.parents.size) { return false }
+  parent = tree.parents[at] else return true
+  spans[at].is_awaited and is_awaited_by_root(spans, tree, parent)
+}
+
+// Says that this span is an awaited child of `parent` that took some time.
+pub spec fn is_awaited_child(
+  spans: [Span],
+  tree: Tree,
+  placements: [Placement],
+  at: Int,
+  parent: Int,
+) -> Bool {
+  0 <= at < spans.size
+    and at < tree.parents.size
+    and at < placements.size
+    and tree.parents[at] is some(above)
+    and above == parent
+    and spans[at].is_awaited
+    and placements[at].clipped.start < placements[at].clipped.end
+}
+
+// Says that the segment's span was awaited and was running, and that it isn't taking the blame for
+// an awaited child which finished during the segment or at its end.
+pub spec fn is_fair(spans: [Span], tree: Tree, placements: [Placement], segment: Segment) -> Bool {
+  segment.span < placements.size
+    and is_awaited_by_root(spans, tree, segment.span)
+    and placements[segment.span].clipped.contains(segment.during)
+    and every at, placed in placements {
+      if is_awaited_child(spans, tree, placements, at, segment.span) {
+        not segment.during.start < placed.clipped.end <= segment.during.end
+      }
+    }
+}
+
 // Returns the timeline, earliest segment first.
 pub fn find_timeline(spans: [Span], tree: Tree, placements: [Placement]) -> List<Segment> {
+  proved require is_nested(spans, tree, placements)
+  claim covers_exactly(result, placements[tree.root].clipped)
+  claim every segment in result { is_fair(spans, tree, placements, segment) }
+
   candidates = find_candidates(spans, tree, placements)
   whole = placements[tree.root].clipped
   var latest_first = List<Segment>(), at = tree.root, cursor = whole.end
   while cursor > whole.start {
+    invariant at < spans.size and is_awaited_by_root(spans, tree, at)
+    invariant whole.start <= cursor <= whole.end and whole.contains(placements[at].clipped)
+    invariant cursor <= placements[at].clipped.end
+    invariant cursor == whole.start or placements[at].clipped.start < cursor
+    invariant reaches_back(latest_first, whole.end, cursor)
+    invariant every segment in latest_first { is_fair(spans, tree, placements, segment) }
+    decreases (cursor - whole.start, Int.max_value() - tree.depths[at])
+
     if last_to_finish(candidates, at, cursor) is some(child) {
       if child.during.end < cursor {
-        latest_first.push(Segment {
-          span: at,
-          during: Interval { start: child.during.end, end: cursor },
-        })
+        during = Interval { start: child.during.end, end: cursor }
+        prove is_fair(spans, tree, placements, Segment { span: at, during })
+        latest_first.push(Segment { span: at, during })
       }
 
       cursor = child.during.end
       at = child.span
     } else {
-      start = placements[at].clipped.start
-      latest_first.push(Segment { span: at, during: Interval { start, end: cursor } })
-      cursor = start
-      while placements[at].clipped.start == cursor and tree.parents[at] is some(parent) {
-        at = parent
-      }
+      during = Interval { start: placements[at].clipped.start, end: cursor }
+      prove is_fair(spans, tree, placements, Segment { span: at, during })
+      latest_first.push(Segment { span: at, during })
+      cursor = during.start
+      at = nearest_begun_before(spans, tree, placements, at)
+      proof is_inside_root(spans, tree, placements, at)
     }
   }
 
@@ -40,9 +110,70 @@ pub fn find_timeline(spans: [Span], tree: Tree, placements: [Placement]) -> List
   latest_first
 }
 
+// Returns the nearest ancestor that began before this span did, or else the root.
+fn nearest_begun_before(spans: [Span], tree: Tree, placements: [Placement], from: Size) -> Size {
+  proved require is_nested(spans, tree, placements) and is_awaited_by_root(spans, tree, from)
+  claim is_awaited_by_root(spans, tree, result)
+  claim placements[result].clipped.contains(placements[from].clipped)
+  claim result == tree.root or placements[result].clipped.start < placements[from].clipped.start
+
+  var at = from
+  while placements[at].clipped.start == placements[from].clipped.start
+      and tree.parents[at] is some(parent) {
+    invariant is_awaited_by_root(spans, tree, at)
+    invariant placements[at].clipped.contains(placements[from].clipped)
+    decreases tree.depths[at]
+
+    at = parent
+  }
+
+  at
+}
+
+// Says that the segments, latest first, run back from `end` to `start` with no gaps.
+spec fn reaches_back(segments: [Segment], end: Int, start: Int) -> Bool {
+  (every segment in segments { segment.during.start < segment.during.end })
+    and (every i in 1..segments.size { segments[i - 1].during.start == segments[i].during.end })
+    and if segments.size == 0 {
+      start == end
+    } else {
+      segments[0].during.end == end and segments[segments.size - 1].during.start == start
+    }
+}
+
+proof fn is_inside_root(spans: [Span], tree: Tree, placements: [Placement], at: Int) {
+  require is_nested(spans, tree, placements), 0 <= at < spans.size
+  claim placements[tree.root].clipped.contains(placements[at].clipped)
+  decreases tree.depths[at]
+
+  if tree.parents[at] is some(parent) { is_inside_root(spans, tree, placements, parent) }
+}
+
+spec fn are_in_order(candidates: [Candidate]) -> Bool {
+  every later in 0..candidates.size {
+    every earlier in 0..later {
+      (candidates[earlier].parent, candidates[earlier].during.end)
+        <= (candidates[later].parent, candidates[later].during.end)
+    }
+  }
+}
+
 // Returns the awaited children that took any time, ordered by their parent and then by their end.
 // Of those that end together, the last is the longest, and then the first that was listed.
 fn find_candidates(spans: [Span], tree: Tree, placements: [Placement]) -> List<Candidate> {
+  proved require spans.size == tree.parents.size == placements.size
+  claim are_in_order(result)
+  claim every child in result {
+    is_awaited_child(spans, tree, placements, child.span, child.parent)
+      and child.during == placements[child.span].clipped
+  }
+
+  claim every at, parent in tree.parents {
+    if parent is some(above) and is_awaited_child(spans, tree, placements, at, above) {
+      any child in result { child.span == at }
+    }
+  }
+
   var candidates = List<Candidate>()
   for at, span in spans {
     during = placements[at].clipped
@@ -60,6 +191,17 @@ fn find_candidates(spans: [Span], tree: Tree, placements: [Placement]) -> List<C
 // Returns the last child of `parent` that had finished by `time`. One that was still running then
 // can't be what the parent was waiting for, since the parent carried on without it.
 fn last_to_finish(candidates: [Candidate], parent: Size, time: Int) -> Candidate? {
+  proved require are_in_order(candidates)
+  claim if result is some(last) {
+    candidates.has(last) and last.parent == parent and last.during.end <= time
+  }
+
+  claim every child in candidates {
+    if child.parent == parent and child.during.end <= time {
+      result is some(last) and child.during.end <= last.during.end
+    }
+  }
+
   count = candidates.partition_point(child => (child.parent, child.during.end) <= (parent, time))
   last = try candidates[..count].last()
   if last.parent == parent { last } else { none }
