@@ -27,4 +27,5 @@ SPEC.md is silent on these. Each line says what the package does today.
 - Of children that finish together, the walk follows the one that began first, and then the one
   that's listed first.
 - A child that takes no time, once it's clipped, is passed over.
+- In the ranking, equal shares are in the order that their spans were listed.
 - If a trace has several faults, only one is reported.

@@ -4,6 +4,7 @@ pub module
 
 import ./interval
 import ./placement
+import ./shares
 import ./span
 import ./tree { Tree, is_parent }
 import ./walk
@@ -13,11 +14,14 @@ pub type Problem = span.Problem
 pub type Interval = interval.Interval
 pub type Placement = placement.Placement
 pub type Segment = walk.Segment
+pub type Share = shares.Share
 
 // Everything here refers to a span by its position in the list that was passed to `analyze`.
 pub data Analysis {
   // Who was responsible for each moment of the root's duration, earliest first.
   timeline: List<Segment>,
+  // Each span's own time in the timeline, which leaves out its children's.
+  shares: List<Int>,
   // Where each span ended up, once it was corrected and clipped.
   placements: List<Placement>,
 }
@@ -50,8 +54,26 @@ pub fn analyze(spans: [Span]) -> Analysis fails Problem {
     }
   }
 
+  claim if succeeds {
+    result.shares.size == spans.size
+      and every at, time in result.shares { time == shares.time_blamed_on(result.timeline, at) }
+  }
+
+  claim if succeeds {
+    every recorded in spans {
+      if recorded.parent is none { result.shares.sum() == recorded.end - recorded.start }
+    }
+  }
+
   tree = Tree(spans)
   placements = placement.place_all(spans, tree)
   timeline = walk.find_timeline(spans, tree, placements)
-  Analysis { timeline, placements }
+  Analysis {
+    shares: shares.add_up(timeline, spans.size, proof_only(placements[tree.root].clipped)),
+    timeline,
+    placements,
+  }
 }
+
+// Returns the spans that got any blame, largest share first.
+pub fn Analysis.ranking(self) -> List<Share> { shares.rank(@shares) }

@@ -75,3 +75,26 @@ test "the walk uses times that have been corrected and clipped" {
   abandoned = [root(0, 100), child("slow", "root", 60, 300), child("late", "slow", 200, 250)]
   expect path(abandoned) == "root 0..60, slow 60..100"
 }
+
+test "a share adds up a span's segments, and the ranking leaves out those with none" {
+  analysis = analyze([
+    child("query", "api", 30, 80),
+    child("cache", "root", 0, 60),
+    child("api", "root", 10, 85),
+    root(0, 100),
+  ])
+
+  expect analysis.shares == [50, 0, 25, 25]
+  expect analysis.ranking().map(share => (share.span, share.time, share.fraction))
+    == [(0, 50, 0.5), (2, 25, 0.25), (3, 25, 0.25)]
+}
+
+test "nobody has a share of no delay" {
+  analysis = analyze([root(5, 5)])
+  expect analysis.shares == [0] and analysis.ranking().is_empty()
+}
+
+test "one span can have the longest duration that there is" {
+  analysis = analyze([root(Int.min_value(), -1), child("a", "root", -9, -5)])
+  expect analysis.shares == [Int.max_value() - 4, 4]
+}

@@ -1,0 +1,48 @@
+// Adds up each span's part of the timeline.
+import ./interval { Interval }
+import ./walk { Segment, covers_exactly }
+
+// One span's part of the whole delay. The fraction is from 0 to 1.
+pub data Share { span: Size, time: Int, fraction: F64 }
+
+pub spec fn time_blamed_on(timeline: [Segment], span: Int) -> Int {
+  timeline.sum(segment => if segment.span == span {
+    segment.during.end - segment.during.start
+  } else {
+    0
+  })
+}
+
+// Returns the time that each span is responsible for, by its position.
+pub fn add_up(timeline: [Segment], span_count: Size, whole: ProofOnly<Interval>) -> List<Int> {
+  proved require covers_exactly(timeline, whole)
+  proved require every segment in timeline { segment.span < span_count }
+  claim result.size == span_count and result.sum() == whole.duration()
+  claim every span, time in result { time == time_blamed_on(timeline, span) }
+
+  var times = List.filled(span_count, 0)
+  for done, segment in timeline {
+    invariant times.size == span_count and every time in times { time >= 0 }
+    invariant every span, time in times { time == time_blamed_on(timeline[..done], span) }
+    invariant times.sum() == if done == 0 { 0 } else { timeline[done - 1].during.end - whole.start }
+
+    times[segment.span] += segment.during.duration()
+  }
+
+  times
+}
+
+// Returns the spans that have any time, largest share first, and then in the order they were
+// listed.
+pub fn rank(times: [Int]) -> List<Share> {
+  total = times.sum(time => i128(time))
+  var ranking = List<Share>()
+  for span, time in times {
+    if time > 0 {
+      ranking.push(Share { span, time, fraction: F64(time) / F64(total) })
+    }
+  }
+
+  ranking.sort_by_int(share => -share.time)
+  ranking
+}
