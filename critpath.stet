@@ -4,6 +4,7 @@ pub module
 
 import ./interval
 import ./placement
+import ./report
 import ./shares
 import ./span
 import ./tree { Tree, is_parent }
@@ -15,6 +16,8 @@ pub type Interval = interval.Interval
 pub type Placement = placement.Placement
 pub type Segment = walk.Segment
 pub type Share = shares.Share
+pub type Correction = report.Correction
+pub type Clip = report.Clip
 
 // Everything here refers to a span by its position in the list that was passed to `analyze`.
 pub data Analysis {
@@ -22,6 +25,10 @@ pub data Analysis {
   timeline: List<Segment>,
   // Each span's own time in the timeline, which leaves out its children's.
   shares: List<Int>,
+  // The branches that were shifted, in the order that they were listed.
+  corrections: List<Correction>,
+  // The spans that were clipped, awaited or not, in the order that they were listed.
+  clips: List<Clip>,
   // Where each span ended up, once it was corrected and clipped.
   placements: List<Placement>,
 }
@@ -65,11 +72,19 @@ pub fn analyze(spans: [Span]) -> Analysis fails Problem {
     }
   }
 
+  claim if succeeds {
+    report.lists_corrections(Tree(spans), result.placements, result.corrections)
+  }
+
+  claim if succeeds { report.lists_clips(result.placements, result.clips) }
+
   tree = Tree(spans)
   placements = placement.place_all(spans, tree)
   timeline = walk.find_timeline(spans, tree, placements)
   Analysis {
     shares: shares.add_up(timeline, spans.size, proof_only(placements[tree.root].clipped)),
+    corrections: report.find_corrections(tree, placements),
+    clips: report.find_clips(placements),
     timeline,
     placements,
   }

@@ -98,3 +98,29 @@ test "one span can have the longest duration that there is" {
   analysis = analyze([root(Int.min_value(), -1), child("a", "root", -9, -5)])
   expect analysis.shares == [Int.max_value() - 4, 4]
 }
+
+test "a shifted branch is reported once, at its top" {
+  analysis = analyze([
+    root(0, 100),
+    child("api", "root", 1000, 1080),
+    child("query", "api", 1010, 1070),
+    child("disk", "query", 40, 50),
+  ])
+
+  expect analysis.corrections
+    == [Correction { span: 1, shift: -980 }, Correction { span: 3, shift: 0 }]
+  expect analysis.clips.is_empty()
+}
+
+test "everything that's clipped is reported, even if it wasn't awaited or took no time" {
+  analysis = analyze([
+    root(0, 100),
+    child("slow", "root", -10, 290),
+    child("late", "slow", 200, 250),
+    background("mail", "root", 90, 130),
+    background("mark", "root", 500, 500),
+  ])
+
+  expect analysis.corrections == [Correction { span: 1, shift: 10 }]
+  expect analysis.clips.map(clip => (clip.span, clip.lost)) == [(1, 200), (2, 50), (3, 30), (4, 0)]
+}

@@ -1,0 +1,71 @@
+// Lists what was done to the recorded times.
+import ./placement { Placement }
+import ./tree { Tree }
+
+// A span whose clock disagreed with its parent's, and what was added to its recorded times. Its
+// descendants moved with it, unless they have corrections of their own.
+pub data Correction { span: Size, shift: Int }
+
+// A span that still stuck out of an ancestor, and how much of its duration was cut off.
+pub data Clip { span: Size, lost: Int }
+
+// Says that a span didn't move by the same amount as its parent.
+pub spec fn was_corrected(tree: Tree, placements: [Placement], at: Int) -> Bool {
+  0 <= at < placements.size
+    and placements.size == tree.parents.size
+    and tree.parents[at] is some(parent)
+    and placements[at].shift != placements[parent].shift
+}
+
+// Says that every correction is listed, with its amount, and that nothing else is.
+pub spec fn lists_corrections(tree: Tree, placements: [Placement], listed: [Correction]) -> Bool {
+  (every entry in listed {
+    was_corrected(tree, placements, entry.span) and entry.shift == placements[entry.span].shift
+  })
+    and every at in 0..placements.size {
+      if was_corrected(tree, placements, at) {
+        any entry in listed { entry.span == at }
+      }
+    }
+}
+
+// Says that every span that was clipped is listed, with what it lost, and that nothing else is.
+pub spec fn lists_clips(placements: [Placement], listed: [Clip]) -> Bool {
+  (every entry in listed {
+    placements.get(entry.span) is some(placed)
+      and placed.clipped != placed.corrected
+      and placed.clipped.duration() + entry.lost == placed.corrected.duration()
+  })
+    and every at, placed in placements {
+      if placed.clipped != placed.corrected {
+        any entry in listed { entry.span == at }
+      }
+    }
+}
+
+pub fn find_corrections(tree: Tree, placements: [Placement]) -> List<Correction> {
+  proved require placements.size == tree.parents.size
+  claim lists_corrections(tree, placements, result)
+
+  var corrections = List<Correction>()
+  for span, placed in placements {
+    if tree.parents[span] is some(parent) and placed.shift != placements[parent].shift {
+      corrections.push(Correction { span, shift: placed.shift })
+    }
+  }
+
+  corrections
+}
+
+pub fn find_clips(placements: [Placement]) -> List<Clip> {
+  claim lists_clips(placements, result)
+
+  var clips = List<Clip>()
+  for span, placed in placements {
+    if placed.clipped != placed.corrected {
+      clips.push(Clip { span, lost: placed.corrected.duration() - placed.clipped.duration() })
+    }
+  }
+
+  clips
+}
