@@ -2,6 +2,8 @@
 
 pub module
 
+must not panic
+
 import ./interval
 import ./placement
 import ./report
@@ -35,6 +37,8 @@ pub data Analysis {
 
 // Finds the critical path through one tree of spans, which may be listed in any order.
 pub fn analyze(spans: [Span]) -> Analysis fails Problem {
+  claim terminates
+
   // The tree that the other claims speak of is the one that the ids describe.
   claim if succeeds {
     result.placements.size == spans.size

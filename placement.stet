@@ -87,39 +87,38 @@ fn place_root(span: Span) -> Placement fails Problem {
 
 fn place_child(span: Span, parent: Placement) -> Placement fails Problem {
   recorded = recorded_interval(span)
-  start = corrected_start(recorded, span.is_awaited, parent)
-  shift = Int.of(start - recorded.start) else fail Problem.out_of_range(span.id)
+  shift = choose_shift(recorded, span.is_awaited, parent) else fail Problem.out_of_range(span.id)
   end = recorded.end.checked_add(shift) else fail Problem.out_of_range(span.id)
   corrected = Interval { start: recorded.start + shift, end }
   Placement { shift, corrected, clipped: corrected.clipped_to(parent.clipped) }
 }
 
-fn corrected_start(recorded: Interval, is_awaited: Bool, parent: Placement) -> i128 {
-  duration = recorded.duration()
+// Returns none if the shift doesn't fit in an Int.
+fn choose_shift(child: Interval, is_awaited: Bool, parent: Placement) -> Int? {
   around = parent.corrected
 
   // A child is taken to be on its parent's clock, so that a branch moves as one.
-  inherited = i128(recorded.start) + parent.shift
-  if is_plausible(inherited, duration, is_awaited, around) { return inherited }
+  if is_plausible(child, parent.shift, is_awaited, around) { return parent.shift }
 
   // A host with a bad clock often calls hosts with good ones, whose times need no correction.
-  if is_plausible(recorded.start, duration, is_awaited, around) { return recorded.start }
+  if is_plausible(child, 0, is_awaited, around) { return 0 }
 
   // Otherwise it moves only as far as it has to, since nothing says how much further it really was.
-  if inherited < around.start or duration > around.duration() {
-    around.start
+  if i128(child.start) + parent.shift < around.start or child.duration() > around.duration() {
+    around.start.checked_sub(child.start)
   } else {
-    around.end - duration
+    around.end.checked_sub(child.end)
   }
 }
 
-// Says whether a child could have begun at `start`, with no clock to blame.
-fn is_plausible(start: i128, duration: Int, is_awaited: Bool, parent: Interval) -> Bool {
+// Says whether a child could really have run when it would be after this shift.
+fn is_plausible(child: Interval, shift: Int, is_awaited: Bool, parent: Interval) -> Bool {
+  start = i128(child.start) + shift
   if start < parent.start { return false }
   if not is_awaited { return true }
 
   // No shift would make this child fit, so the parent must have stopped waiting for it.
-  if duration > parent.duration() { return start < parent.end }
+  if child.duration() > parent.duration() { return start < parent.end }
 
-  start <= parent.end - duration
+  start + child.duration() <= parent.end
 }

@@ -3,7 +3,7 @@ import ./interval { Interval }
 import ./walk { Segment, covers_exactly }
 
 // One span's part of the whole delay. The fraction is from 0 to 1.
-pub data Share { span: Size, time: Int, fraction: F64 }
+pub data Share { span: Size, time: Int, fraction: F64 } where time > 0
 
 pub spec fn time_blamed_on(timeline: [Segment], span: Int) -> Int {
   timeline.sum(segment => if segment.span == span {

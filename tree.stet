@@ -111,11 +111,12 @@ fn find_root(spans: [Span]) -> Size fails Problem {
   root
 }
 
-// Says that each depth that's known is one more than the parent's, which is known too.
+// Says that each depth that's known is one more than the parent's, which is known too. No depth
+// is more than the number that are known, so adding one can't overflow.
 spec fn are_consistent(parents: [Size?], depths: [Int?]) -> Bool {
   depths.size == parents.size
     and (every known in depths {
-      if known is some(depth) { depth >= 0 }
+      if known is some(depth) { 0 <= depth < depths.count(other => other is not none) }
     })
     and every at, parent in parents {
       if parent is some(above) {
