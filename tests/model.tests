@@ -1,0 +1,165 @@
+// Compares the package with a slow model, which tries shifts one by one and asks of each tick who
+// was to blame. It calls none of the package's code.
+import critpath { Span, analyze }
+import random
+
+fn position_of(spans: [Span], id: Str) -> Int {
+  spans.find_where(span => span.id == id) else panic("no span has this id")
+}
+
+fn parent_of(spans: [Span], at: Int) -> Int? { spans[at].parent.map(id => position_of(spans, id)) }
+
+fn model_shift(spans: [Span], at: Int) -> Int {
+  above = parent_of(spans, at) else return 0
+  inherited = model_shift(spans, above)
+  from = spans[above].start + inherited
+  to = spans[above].end + inherited
+  span = spans[at]
+  is_too_long = span.is_awaited and span.end - span.start > to - from
+  if is_too_long {
+    for shift in [inherited, 0] {
+      if from <= span.start + shift < to { return shift }
+    }
+
+    return from - span.start
+  }
+
+  var shifts: List<Int> = [inherited, 0]
+  for distance in 1..2000 { shifts.extend([inherited - distance, inherited + distance]) }
+  shifts.first_where(shift => {
+    from <= span.start + shift and (span.end + shift <= to or not span.is_awaited)
+  }) else panic("the clocks aren't that far apart")
+}
+
+// Returns the ticks in which a span and all of its ancestors were running.
+fn model_ticks(spans: [Span], shifts: [Int], at: Int) -> List<Int> {
+  ticks = List.filled_by(spans[at].end - spans[at].start, n => spans[at].start + shifts[at] + n)
+  above = parent_of(spans, at) else return ticks
+  allowed = model_ticks(spans, shifts, above)
+  ticks.filter(tick => allowed.has(tick))
+}
+
+// Returns who is to blame for each of a span's ticks, latest first.
+fn model_blame(spans: [Span], ticks: [List<Int>], at: Int) -> List<Int> {
+  var blame = List<Int>()
+  while blame.size < ticks[at].size {
+    tick = ticks[at][ticks[at].size - 1 - blame.size]
+    finishing = List.filled_by(spans.size, other => other).filter(other => {
+      spans[other].parent == some(spans[at].id)
+        and spans[other].is_awaited
+        and ticks[other].last() == some(tick)
+    })
+
+    if finishing.min_by(other => (ticks[other][0], other)) is some(last) {
+      blame.append(model_blame(spans, ticks, last))
+    } else {
+      blame.push(at)
+    }
+  }
+
+  blame
+}
+
+fn expect_agreement(spans: [Span]) {
+  root = spans.find_where(span => span.parent is none) else panic("there's no root")
+  shifts = List.filled_by(spans.size, at => model_shift(spans, at))
+  ticks = List.filled_by(spans.size, at => model_ticks(spans, shifts, at))
+  blame = model_blame(spans, ticks, root).reversed()
+
+  analysis = analyze(spans)
+  expect analysis.placements.map(placed => placed.shift) == shifts
+  expect analysis.timeline.map(segment => (Int(segment.span), segment.during.duration()))
+    == blame.chunks_by(span => span).map(run => (run[0], Int(run.size)))
+  expect analysis.shares == List.filled_by(spans.size, at => Int(blame.count(span => span == at)))
+
+  var corrections = List<(Int, Int)>(), losses = List<(Int, Int)>()
+  for at, span in spans {
+    if parent_of(spans, at) is some(above) and shifts[at] != shifts[above] {
+      corrections.push((at, shifts[at]))
+    }
+
+    lost = span.end - span.start - ticks[at].size
+    if lost > 0 { losses.push((at, lost)) }
+  }
+
+  expect analysis.corrections.map(entry => (Int(entry.span), entry.shift)) == corrections
+  expect analysis.clips.filter(clip => clip.lost > 0).map(clip => (Int(clip.span), clip.lost))
+    == losses
+}
+
+// Most children are about inside their parents and on their clocks, so that paths are long.
+fn random_trace(edit rng: random.Rng) -> List<Span> {
+  var spans: List<Span> = [Span { id: "0", start: -10, end: rng.between(-10, 30) }]
+  var skews: List<Int> = [0]
+  for at in 1..rng.between(1, 16) {
+    above = rng.below(at)
+    parent = spans[above]
+    skew = match rng.below(8) {
+      0 => rng.between(-60, 60)
+      1 => 0
+      else => skews[above]
+    }
+
+    length = parent.end - parent.start
+    start = parent.start - skews[above] + skew + rng.between(-1, length)
+    end = start + rng.between(0, if rng.chance(0.1) { length + 5 } else { length / 2 + 1 })
+    spans.push(Span { id: "{at}", parent: parent.id, start, end, is_awaited: rng.chance(0.85) })
+    skews.push(skew)
+  }
+
+  rng.shuffle(edit spans)
+  spans
+}
+
+test "random traces agree with the model" (seed: u64) {
+  var rng = random.new(seed)
+  expect_agreement(random_trace(edit rng))
+}
+
+test "every small trace agrees with the model" {
+  var intervals = List<(Int, Int)>()
+  for start in -1..=4 {
+    for end in start..=4 { intervals.push((start, end)) }
+  }
+
+  parent = each("root", "a")
+  is_awaited = each(true, false)
+  for (a_start, a_end) in intervals {
+    for (start, end) in intervals {
+      expect_agreement([
+        Span { id: "root", start: 0, end: 3 },
+        Span { id: "a", parent: "root", start: a_start, end: a_end },
+        Span { id: "b", parent, start, end, is_awaited },
+      ])
+    }
+  }
+}
+
+// Says whether the list is one tree of spans that run forward.
+fn is_valid(spans: [Span]) -> Bool {
+  var reached = spans.filter(span => span.parent is none).map(span => span.id)
+  if reached.size != 1 or spans.any(span => span.end < span.start) { return false }
+  for _ in spans {
+    for span in spans {
+      if span.parent is some(id) and reached.has(id) { reached.push_unique(span.id) }
+    }
+  }
+
+  reached.size == spans.size
+}
+
+test "every small list is accepted if it's a tree, and refused if it isn't" {
+  // Each of the four spans can have no parent, any of the four, or one that's missing.
+  ids = ["a", "b", "c", each("d", "a")]
+  last_end = each(1, -1)
+  for choice in 0..6.pow(4) {
+    spans = List.filled_by(4, at => Span {
+      id: ids[at],
+      parent: ["a", "b", "c", "d", "lost"].get(choice / 6.pow(at) % 6).map(id => "{id}"),
+      start: 0,
+      end: if at == 3 { last_end } else { 1 },
+    })
+
+    if is_valid(spans) { expect_agreement(spans) } else { expect analyze(spans) fails _ }
+  }
+}
