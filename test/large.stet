@@ -1,0 +1,53 @@
+// Analyzes a million spans in the shapes that would show up a recursion or a quadratic step.
+import critpath { Span }
+import random
+
+const span_count = 1_000_000
+const epoch = 1_800_000_000_000_000_000  // This is in 2027, in nanoseconds.
+
+data WrongAnswer { shape: Text }
+
+fn span(at: Int, parent: Int, start: Int, end: Int) -> Span {
+  Span {
+    id: "{at}",
+    parent: if at == 0 { none } else { "{parent}" },
+    start: epoch + start,
+    end: epoch + end,
+  }
+}
+
+fn check(shape: Str, spans: [Span], segment_count: Int, correction_count: Int) {
+  began = Clock.monotonic()
+  analysis = critpath.analyze(spans)
+  Console.print("{shape}: {(Clock.monotonic() - began).ms()} ms")
+  if analysis.timeline.size != segment_count or analysis.corrections.size != correction_count {
+    fail WrongAnswer { shape }
+  }
+}
+
+// Each span is just inside the one before it, and the deepest is listed first.
+fn check_deep() {
+  spans = List.filled_by(span_count, at => span(at, at - 1, at, 2 * span_count - at)).reversed()
+  check("deep", spans, 2 * span_count - 1, 0)
+}
+
+// Each span is as long as its parent, on a clock of its own.
+fn check_skewed() {
+  spans = List.filled_by(span_count, at => span(at, at - 1, 100 * at, 100 * at + 10))
+  check("skewed", spans, 1, span_count - 1)
+}
+
+// The root's children run one after another, and are listed in no order.
+fn check_wide() {
+  var spans = List.filled_by(span_count, at => span(at, 0, 2 * at - 1, 2 * at))
+  spans[0] = span(0, 0, 0, 2 * span_count)
+  var rng = random.new(1)
+  rng.shuffle(edit spans)
+  check("wide", spans, 2 * span_count - 1, 0)
+}
+
+fn main() {
+  check_deep()
+  check_skewed()
+  check_wide()
+}
