@@ -1,3 +1,104 @@
 # critpath
 
-Finds the chain of operations that determined when a request or a build finished. See SPEC.md.
+A Stet package that finds out why a request or a build took as long as it did. Give it a tree of
+timed, overlapping operations (*spans*). It corrects their clocks, finds the chain that determined
+the finish, and returns a timeline of who was responsible and each span's share of the delay.
+
+Add it to your program with `stet add PATH/TO/THIS/FOLDER local/critpath`, and then:
+
+```stet
+import local/critpath { Span }
+
+fn main() {
+  spans = [
+    Span { id: "page", start: 0, end: 100 },
+    Span { id: "cache", parent: "page", start: 5, end: 30 },
+    Span { id: "api", parent: "page", start: 1010, end: 1090 },  // Its clock is fast.
+    Span { id: "query", parent: "api", start: 1020, end: 1070 },
+    Span { id: "mail", parent: "page", start: 90, end: 400, is_awaited: false },
+  ]
+
+  analysis = critpath.analyze(spans)
+  for segment in analysis.timeline {
+    Console.print("{segment.during.start}..{segment.during.end} {spans[segment.span].id}")
+  }
+
+  for share in analysis.ranking() { Console.print("{spans[share.span].id} took {share.time}") }
+  for moved in analysis.corrections { Console.print("{spans[moved.span].id} moved {moved.shift}") }
+  for clip in analysis.clips { Console.print("{spans[clip.span].id} lost {clip.lost}") }
+}
+```
+```text
+0..20 page
+20..30 api
+30..80 query
+80..100 api
+query took 50
+api took 30
+page took 20
+api moved -990
+mail lost 300
+```
+
+demo/main.stet is a longer example, which draws a chart. Build it with
+`stet build demo/main.stet -o tmp/demo`, and run tmp/demo.
+
+## What goes in and what comes out
+Spans can be listed in any order, and times are Ints in any one unit. An `Analysis` refers to each
+span by its position in your list, so you can keep names and other details in a list beside it.
+
+| `Analysis` | What it holds |
+|-|-|
+| `timeline` | Who was responsible for each moment of the root's duration, earliest first |
+| `shares` | Each span's own time in the timeline, which leaves out its children's |
+| `ranking()` | The spans that got any blame, largest first, each with its `time` and `fraction` |
+| `corrections` | Each span that moved differently from its parent, with its whole `shift` |
+| `clips` | Each span that was clipped, awaited or not, with the time that it `lost` |
+| `placements` | Each span's `shift`, and its `corrected` and `clipped` times |
+
+`analyze` fails with a `Problem` if the list isn't one tree (`no_root`, `second_root`,
+`duplicate_id`, `unknown_parent`, `own_ancestor`), if a span `ends_before_start`, or if a duration,
+shift or corrected time doesn't fit in an Int (`out_of_range`). All but the first hold a span's id.
+
+There's no limit on size or depth. A million spans take about half a second and 260 MB, input
+included.
+
+## How it decides
+1. **Correct the clocks,** from the root down. A child moves with its parent if that leaves it
+   somewhere plausible, and otherwise keeps its recorded times if those are plausible. Failing both,
+   it moves as the last column says.
+
+   | The child | Is plausible if it | Or else moves |
+   |-|-|-|
+   | Was awaited, and is short enough to fit | Is inside its parent | Just far enough to be inside |
+   | Was awaited, and is longer than its parent | Begins during its parent | To its parent's start |
+   | Wasn't awaited | Doesn't begin before its parent | To its parent's start |
+
+2. **Clip** each span to what's left of its parent.
+3. **Walk backward** from the root's end. Go into the awaited child that finished last, and walk it
+   in the same way. Then carry on from that child's start, with the last child that had finished by
+   then. Time that no such child accounts for is the parent's own.
+
+Skew is inferred from the times alone, so a correction is a best guess. If `corrections` names a
+span on the path, its duration is right but its position may not be.
+
+## What's proved
+For every list of spans, `analyze` ends without a panic. Whenever it returns an analysis:
+
+- The timeline covers the root's duration exactly, with no gaps, overlaps or empty segments.
+- Work that wasn't awaited never gets the blame, and nor does anything inside it.
+- A span is only blamed for time inside its clipped times, and never for the moment just before one
+  of its awaited children finished, unless that child took no time.
+- A correction never changes a span's duration. Afterward no child begins before its parent, and an
+  awaited child that's short enough is inside it.
+- A child that was recorded inside its parent moves just as its parent does. If no child begins
+  before its parent and no awaited one ends after it, nothing moves.
+- Each span is clipped to exactly the part that's inside its clipped parent. Every clip and every
+  correction is reported with its amount, and nothing else is.
+- Each of `shares` is that span's time in the timeline, and they add up to the root's duration.
+
+## What's only tested
+- How far a skewed span moves, exactly which children the walk follows, and that just the valid
+  lists are accepted. These are compared with a slow model, on random and on small traces.
+- `ranking()`, which `Problem` is reported, and times near the limits of an Int, by examples.
+- That a million spans can be handled, whether they're deep, wide or skewed.
