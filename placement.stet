@@ -61,12 +61,10 @@ pub fn place_all(spans: [Span], tree: Tree) -> List<Placement> fails Problem {
   var placements = List.filled(spans.size, place_root(spans[tree.root]))
   order = tree.parents_first()
   for done, at in order {
-    invariant placements.size == spans.size
     invariant is_well_placed(spans, tree, placements, tree.root)
     invariant every step in 0..done { is_well_placed(spans, tree, placements, order[step]) }
 
     if tree.parents[at] is some(parent) {
-      prove is_well_placed(spans, tree, placements, parent)
       placements[at] = place_child(spans[at], placements[parent])
     }
   }

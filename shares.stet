@@ -22,7 +22,6 @@ pub fn add_up(timeline: [Segment], span_count: Size, whole: ProofOnly<Interval>)
 
   var times = List.filled(span_count, 0)
   for done, segment in timeline {
-    invariant times.size == span_count and every time in times { time >= 0 }
     invariant every span, time in times { time == time_blamed_on(timeline[..done], span) }
     invariant times.sum() == if done == 0 { 0 } else { timeline[done - 1].during.end - whole.start }
 

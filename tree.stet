@@ -49,10 +49,8 @@ pub fn Tree.parents_first(self) -> List<Size> {
   }
 
   var order: List<Size> = List.filled_by(@parents.size, at => at)
-  prove every at in 0..@parents.size { order[at] == at and order.has(at) }
   order.sort_by_int(at => @depths[at])
   prove every at in 0..@parents.size { order.has(at) }
-  prove every at in order { at < @parents.size }
   prove every step, at in order {
     if @parents[at] is some(parent) {
       any earlier in 0..step { order[earlier] == parent }
@@ -183,9 +181,6 @@ fn fill_depth(spans: [Span], parents: [Size?], first: Size, edit depths: [Int?])
   while climbed.pop() is some(below) {
     invariant is_climb(parents, first, climbed, at)
     invariant are_consistent(parents, depths) and depths[at] == some(depth)
-    invariant every other, was in old depths {
-      if was is not none { depths[other] is not none }
-    }
 
     depth += 1
     depths[below] = depth

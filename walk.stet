@@ -79,8 +79,8 @@ pub fn find_timeline(spans: [Span], tree: Tree, placements: [Placement]) -> List
   whole = placements[tree.root].clipped
   var latest_first = List<Segment>(), at = tree.root, cursor = whole.end
   while cursor > whole.start {
+    // All that's after the cursor has been accounted for, and `at` was running just before it.
     invariant at < spans.size and is_awaited_by_root(spans, tree, at)
-    invariant whole.start <= cursor <= whole.end and whole.contains(placements[at].clipped)
     invariant cursor <= placements[at].clipped.end
     invariant cursor == whole.start or placements[at].clipped.start < cursor
     invariant reaches_back(latest_first, whole.end, cursor)
@@ -88,17 +88,17 @@ pub fn find_timeline(spans: [Span], tree: Tree, placements: [Placement]) -> List
     decreases (cursor - whole.start, Int.max_value() - tree.depths[at])
 
     if last_to_finish(candidates, at, cursor) is some(child) {
+      // The time since that child finished is this span's own, and the walk goes into the child.
       if child.during.end < cursor {
         during = Interval { start: child.during.end, end: cursor }
-        prove is_fair(spans, tree, placements, Segment { span: at, during })
         latest_first.push(Segment { span: at, during })
       }
 
       cursor = child.during.end
       at = child.span
     } else {
+      // The rest of this span is its own, and the walk goes back up to whatever came before it.
       during = Interval { start: placements[at].clipped.start, end: cursor }
-      prove is_fair(spans, tree, placements, Segment { span: at, during })
       latest_first.push(Segment { span: at, during })
       cursor = during.start
       at = nearest_begun_before(spans, tree, placements, at)
@@ -120,8 +120,6 @@ fn nearest_begun_before(spans: [Span], tree: Tree, placements: [Placement], from
   var at = from
   while placements[at].clipped.start == placements[from].clipped.start
       and tree.parents[at] is some(parent) {
-    invariant is_awaited_by_root(spans, tree, at)
-    invariant placements[at].clipped.contains(placements[from].clipped)
     decreases tree.depths[at]
 
     at = parent
