@@ -36,6 +36,67 @@ test "of children that overlap, only the last to finish is followed" {
   expect path(spans) == "root 0..10, b 10..100"
 }
 
+test "a child keeps its blame when a correction makes the next one overlap it" {
+  spans = [root(0, 1000), child("a", "root", 0, 900), child("b", "root", 900, 1002)]
+  expect path(spans) == "a 0..898, b 898..1000"
+
+  analysis = analyze(spans)
+  expect analysis.corrections == [Correction { span: 2, shift: -2 }] and analysis.clips.is_empty()
+}
+
+test "a child that runs into the next loses just the overlap, which isn't a clip" {
+  spans = [root(0, 1000), child("a", "root", 0, 901), child("b", "root", 900, 1000)]
+  expect path(spans) == "a 0..900, b 900..1000"
+
+  analysis = analyze(spans)
+  expect analysis.shares == [0, 900, 100]
+  expect analysis.corrections.is_empty() and analysis.clips.is_empty()
+}
+
+test "a child that's still running counts only if it's over half done" {
+  b = child("b", "root", 30, 100)
+  expect path([root(0, 100), child("a", "root", 0, 60), b]) == "root 0..30, b 30..100"
+  expect path([root(0, 100), child("a", "root", 0, 59), b]) == "a 0..30, b 30..100"
+}
+
+test "the child with the nearest end is followed, and at equal distance the finished one" {
+  others = [root(0, 100), child("a", "root", 0, 57), child("c", "root", 60, 100)]
+  expect path(others + [child("b", "root", 10, 62)]) == "root 0..10, b 10..60, c 60..100"
+  expect path(others + [child("b", "root", 10, 63)]) == "a 0..57, root 57..60, c 60..100"
+}
+
+test "children that each run into the next are all followed" {
+  spans = [
+    root(0, 100),
+    child("a", "root", 0, 31),
+    child("b", "root", 30, 62),
+    child("c", "root", 60, 100),
+  ]
+
+  expect path(spans) == "a 0..30, b 30..60, c 60..100"
+}
+
+test "a child that runs into the next is walked from its own end, and then cut short" {
+  spans = [
+    root(0, 100),
+    child("a", "root", 0, 70),
+    child("b", "root", 60, 100),
+    child("x", "a", 5, 58),
+    child("y", "a", 40, 65),
+    child("z", "a", 66, 69),
+  ]
+
+  expect path(spans) == "a 0..5, x 5..40, y 40..60, b 60..100"
+
+  analysis = analyze(spans)
+  expect analysis.clips.is_empty() and analysis.shares[5] == 0
+}
+
+test "a child that wasn't awaited isn't followed, however small its overlap" {
+  spans = [root(0, 100), background("a", "root", 0, 61), child("b", "root", 60, 100)]
+  expect path(spans) == "root 0..60, b 60..100"
+}
+
 test "the walk goes down into a child, and comes back up through several levels at once" {
   spans = [
     root(0, 100),
