@@ -60,6 +60,12 @@ pub fn analyze(spans: [Span]) -> Analysis fails Problem {
   }
 
   claim if succeeds {
+    every segment in result.timeline {
+      walk.hides_no_child(spans, Tree(spans), result.placements, segment)
+    }
+  }
+
+  claim if succeeds {
     every at in 0..spans.size {
       placement.is_well_placed(spans, Tree(spans), result.placements, at)
     }

@@ -69,11 +69,34 @@ pub spec fn is_fair(spans: [Span], tree: Tree, placements: [Placement], segment:
     }
 }
 
+// Says that an overlap doesn't hand a child's delay to its parent. If an awaited child was over
+// half done by the end of one of its parent's segments, that segment only reaches back to the end
+// of a child that ended at least as near.
+pub spec fn hides_no_child(
+  spans: [Span],
+  tree: Tree,
+  placements: [Placement],
+  segment: Segment,
+) -> Bool {
+  own = segment.during
+  every at, child in placements {
+    if is_awaited_child(spans, tree, placements, at, segment.span)
+        and own.end - child.clipped.start > child.clipped.end - own.end {
+      own.end - own.start <= max(child.clipped.end - own.end, own.end - child.clipped.end)
+        and any other, nearest in placements {
+          is_awaited_child(spans, tree, placements, other, segment.span)
+            and nearest.clipped.end == own.start
+        }
+    }
+  }
+}
+
 // Returns the timeline, earliest segment first.
 pub fn find_timeline(spans: [Span], tree: Tree, placements: [Placement]) -> List<Segment> {
   proved require is_nested(spans, tree, placements)
   claim covers_exactly(result, placements[tree.root].clipped)
   claim every segment in result { is_fair(spans, tree, placements, segment) }
+  claim every segment in result { hides_no_child(spans, tree, placements, segment) }
 
   candidates = find_candidates(spans, tree, placements)
   whole = placements[tree.root].clipped

@@ -39,22 +39,30 @@ fn model_ticks(spans: [Span], shifts: [Int], at: Int) -> List<Int> {
   ticks.filter(tick => allowed.has(tick))
 }
 
-// Returns who is to blame for each of a span's ticks, latest first.
-fn model_blame(spans: [Span], ticks: [List<Int>], at: Int) -> List<Int> {
-  var blame = List<Int>()
-  while blame.size < ticks[at].size {
-    tick = ticks[at][ticks[at].size - 1 - blame.size]
-    finishing = List.filled_by(spans.size, other => other).filter(other => {
-      spans[other].parent == some(spans[at].id)
-        and spans[other].is_awaited
-        and ticks[other].last() == some(tick)
-    })
+// Returns the child that the walk follows, once it has reached this moment within `at`.
+fn model_choice(spans: [Span], ticks: [List<Int>], at: Int, reached: Int) -> Int? {
+  counting = List.filled_by(spans.size, other => other).filter(other => {
+    spans[other].parent == some(spans[at].id)
+      and spans[other].is_awaited
+      and ticks[other].count(tick => tick < reached) > ticks[other].count(tick => tick >= reached)
+  })
 
-    if finishing.min_by(other => (ticks[other][0], other)) is some(last) {
-      blame.append(model_blame(spans, ticks, last))
-    } else {
-      blame.push(at)
+  counting.min_by(other => {
+    end = ticks[other][0] + ticks[other].size
+    ((end - reached).abs(), end > reached, ticks[other][0], other)
+  })
+}
+
+// Returns who is to blame for each of a span's ticks, earliest first.
+fn model_blame(spans: [Span], ticks: [List<Int>], at: Int) -> List<Int> {
+  start = ticks[at].first() else return []
+  var blame = List.filled(ticks[at].size, at), reached = start + ticks[at].size
+  while model_choice(spans, ticks, at, reached) is some(child) {
+    for n, culprit in model_blame(spans, ticks, child) {
+      if ticks[child][n] < reached { blame[ticks[child][n] - start] = culprit }
     }
+
+    reached = ticks[child][0]
   }
 
   blame
@@ -64,7 +72,7 @@ fn expect_agreement(spans: [Span]) {
   root = spans.find_where(span => span.parent is none) else panic("there's no root")
   shifts = List.filled_by(spans.size, at => model_shift(spans, at))
   ticks = List.filled_by(spans.size, at => model_ticks(spans, shifts, at))
-  blame = model_blame(spans, ticks, root).reversed()
+  blame = model_blame(spans, ticks, root)
 
   analysis = analyze(spans)
   expect analysis.placements.map(placed => placed.shift) == shifts
@@ -114,6 +122,25 @@ fn random_trace(edit rng: random.Rng) -> List<Span> {
 test "random traces agree with the model" (seed: u64) {
   var rng = random.new(seed)
   expect_agreement(random_trace(edit rng))
+}
+
+// Each parent has several children in a few ticks, so that they overlap and tie at every level.
+fn crowded_trace(edit rng: random.Rng) -> List<Span> {
+  var spans: List<Span> = [Span { id: "0", start: 0, end: rng.between(8, 40) }]
+  for at in 1..30 {
+    parent = spans[rng.below(1 + at / 5)]
+    start = rng.between(parent.start, parent.end)
+    end = rng.between(start, parent.end)
+    spans.push(Span { id: "{at}", parent: parent.id, start, end, is_awaited: rng.chance(0.9) })
+  }
+
+  rng.shuffle(edit spans)
+  spans
+}
+
+test "crowded traces agree with the model" (seed: u64) {
+  var rng = random.new(seed)
+  for _ in 0..5 { expect_agreement(crowded_trace(edit rng)) }
 }
 
 test "every small trace agrees with the model" {
