@@ -31,7 +31,7 @@ test "children in sequence are all followed, and the gaps go to the parent" {
   expect path(spans) == "root 0..10, a 10..30, b 30..50, root 50..60, c 60..90, root 90..100"
 }
 
-test "of children that overlap, only the last to finish is followed" {
+test "of children that mostly overlap, only the last to finish is followed" {
   spans = [root(0, 100), child("a", "root", 0, 60), child("b", "root", 10, 100)]
   expect path(spans) == "root 0..10, b 10..100"
 }
@@ -112,6 +112,25 @@ test "the walk goes down into a child, and comes back up through several levels 
 test "a tie goes to the child that began first, and then to the one that's listed first" {
   spans = [root(0, 9), child("a", "root", 5, 9), child("b", "root", 2, 9), child("c", "root", 2, 9)]
   expect path(spans) == "root 0..2, b 2..9"
+}
+
+test "children that run into the next break their ties in the same way" {
+  spans = [
+    root(0, 100),
+    child("a", "root", 20, 62),
+    child("b", "root", 10, 62),
+    child("c", "root", 10, 62),
+    child("next", "root", 60, 100),
+  ]
+
+  expect path(spans) == "root 0..10, b 10..60, next 60..100"
+}
+
+test "an overlap is measured rightly at either limit of an Int" {
+  base = each(Int.min_value(), 1)
+  last = base + (Int.max_value() - 1)
+  spans = [root(base, last), child("a", "root", base, last - 1), child("b", "root", last - 5, last)]
+  expect analyze(spans).shares == [0, Int.max_value() - 6, 5]
 }
 
 test "a child that takes no time doesn't split its parent's segment" {

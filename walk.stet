@@ -100,29 +100,39 @@ pub fn find_timeline(spans: [Span], tree: Tree, placements: [Placement]) -> List
 
   candidates = find_candidates(spans, tree, placements)
   whole = placements[tree.root].clipped
-  var latest_first = List<Segment>(), at = tree.root, cursor = whole.end
-  while cursor > whole.start {
-    // All that's after the cursor has been accounted for, and `at` was running just before it.
+  var latest_first = List<Segment>(), at = tree.root, cursor = whole.end, covered = whole.end
+  while covered > whole.start {
+    // All that's after `covered` has been accounted for, and `at` was running just before it. The
+    // cursor is the moment that the walk has reached within `at`. It's later than `covered` while
+    // the walk is in the part of a child that overlaps the next one, which is left out.
     invariant at < spans.size and is_awaited_by_root(spans, tree, at)
-    invariant cursor <= placements[at].clipped.end
-    invariant cursor == whole.start or placements[at].clipped.start < cursor
-    invariant reaches_back(latest_first, whole.end, cursor)
+    invariant covered <= cursor <= placements[at].clipped.end
+    invariant covered == whole.start or placements[at].clipped.start < covered
+    invariant reaches_back(latest_first, whole.end, covered)
     invariant every segment in latest_first { is_fair(spans, tree, placements, segment) }
-    decreases (cursor - whole.start, Int.max_value() - tree.depths[at])
+    invariant every segment in latest_first { hides_no_child(spans, tree, placements, segment) }
+    decreases (covered - whole.start, Int.max_value() - tree.depths[at], cursor - whole.start)
 
-    if last_to_finish(candidates, at, cursor) is some(child) {
-      // The time since that child finished is this span's own, and the walk goes into the child.
-      if child.during.end < cursor {
-        during = Interval { start: child.during.end, end: cursor }
+    if child_to_follow(candidates, at, cursor) is some(child) {
+      // Any time since that child finished is this span's own.
+      if child.during.end < covered {
+        during = Interval { start: child.during.end, end: covered }
         latest_first.push(Segment { span: at, during })
+        covered = during.start
       }
 
-      cursor = child.during.end
-      at = child.span
+      // The walk goes into the child at its own end, unless all of it would be left out.
+      if child.during.start < covered {
+        cursor = child.during.end
+        at = child.span
+      } else {
+        cursor = child.during.start
+      }
     } else {
       // The rest of this span is its own, and the walk goes back up to whatever came before it.
-      during = Interval { start: placements[at].clipped.start, end: cursor }
+      during = Interval { start: placements[at].clipped.start, end: covered }
       latest_first.push(Segment { span: at, during })
+      covered = during.start
       cursor = during.start
       at = nearest_begun_before(spans, tree, placements, at)
       proof is_inside_root(spans, tree, placements, at)
@@ -209,21 +219,44 @@ fn find_candidates(spans: [Span], tree: Tree, placements: [Placement]) -> List<C
   candidates
 }
 
-// Returns the last child of `parent` that had finished by `time`. One that was still running then
-// can't be what the parent was waiting for, since the parent carried on without it.
-fn last_to_finish(candidates: [Candidate], parent: Size, time: Int) -> Candidate? {
+// Says that more of the child's time lies before `time` than after it, as it does once it has
+// finished.
+fn Candidate.is_over_half_done(self, time: Int) -> Bool {
+  i128(time) - @during.start > i128(@during.end) - time
+}
+
+// Says that this child's end is nearer to `time` than the other's, or is as near and earlier.
+fn Candidate.ends_nearer(self, other: Candidate, time: Int) -> Bool {
+  ((i128(@during.end) - time).abs(), @during.end)
+    < ((i128(other.during.end) - time).abs(), other.during.end)
+}
+
+// Of the children of `parent` that were over half done at `time`, returns the one that ended
+// nearest to it, on either side.
+fn child_to_follow(candidates: [Candidate], parent: Size, time: Int) -> Candidate? {
   proved require are_in_order(candidates)
-  claim if result is some(last) {
-    candidates.has(last) and last.parent == parent and last.during.end <= time
+  proved require every child in candidates { child.during.start < child.during.end }
+  claim if result is some(chosen) {
+    candidates.has(chosen) and chosen.parent == parent and chosen.is_over_half_done(time)
   }
 
   claim every child in candidates {
-    if child.parent == parent and child.during.end <= time {
-      result is some(last) and child.during.end <= last.during.end
+    if child.parent == parent and child.is_over_half_done(time) {
+      result is some(chosen) and not child.ends_nearer(chosen, time)
     }
   }
 
   count = candidates.partition_point(child => (child.parent, child.during.end) <= (parent, time))
-  last = try candidates[..count].last()
-  if last.parent == parent { last } else { none }
+  var nearest: Candidate? = none
+  if candidates[..count].last() is some(last) and last.parent == parent { nearest = last }
+
+  // This looks no further ahead than the walk then moves back. So a child is at least twice as far
+  // away each time that it's seen again, and can't be seen more than 64 times.
+  for child in candidates[count..] {
+    if child.parent != parent { break }
+    if nearest is some(best) and best.ends_nearer(child, time) { break }
+    if child.is_over_half_done(time) { nearest = child }
+  }
+
+  nearest
 }
