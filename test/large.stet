@@ -46,8 +46,27 @@ fn check_wide() {
   check("wide", spans, 2 * span_count - 1, 0)
 }
 
+// Each of the root's children runs into the next.
+fn check_overlapping() {
+  var spans = List.filled_by(span_count, at => span(at, 0, 10 * at, 10 * at + 14))
+  spans[0] = span(0, 0, 10, 10 * span_count + 4)
+  check("overlapping", spans, span_count - 1, 0)
+}
+
+// Nearly all of the children end with the root, and the gaps between the rest keep doubling. So at
+// every step, the walk has to look through the whole crowd for a child that ended nearer.
+fn check_crowded() {
+  step_count = 59
+  var spans = List.filled_by(span_count, at => span(at, 0, -1, 0))
+  spans[0] = span(0, 0, -(1 << 61), 0)
+  for at in 1..=step_count { spans[at] = span(at, 0, 2 - (3 << at), 3 - (3 << at)) }
+  check("crowded", spans, 2 * step_count + 2, 0)
+}
+
 fn main() {
   check_deep()
   check_skewed()
   check_wide()
+  check_overlapping()
+  check_crowded()
 }
