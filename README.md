@@ -75,12 +75,28 @@ included.
    | Wasn't awaited | Doesn't begin before its parent | To its parent's start |
 
 2. **Clip** each span to what's left of its parent.
-3. **Walk backward** from the root's end. Go into the awaited child that finished last, and walk it
-   in the same way. Then carry on from that child's start, with the last child that had finished by
-   then. Time that no such child accounts for is the parent's own.
+3. **Walk backward** from the root's end, on the corrected and clipped times. Let T be the moment
+   that the walk has reached within a span.
+   - An awaited child counts if it had finished by T. So does one that's still running at T, if
+     strictly more of its time lies before T than after.
+   - Of those that count, follow the one whose end is nearest to T, on either side. At equal
+     distance, a finished one wins.
+   - Walk that child in the same way, from its own end, and keep only the part of its timeline
+     before T. The part that's left out isn't a clip. Then carry on from the child's start.
+   - Time that no such child accounts for is the parent's own.
+
+## Limits
+Times can't prove who waited for whom. A child that really ran alongside the next one can be blamed
+if it was over half done, and skew of half a child's length or more can still hide it.
 
 Skew is inferred from the times alone, so a correction is a best guess. If `corrections` names a
-span on the path, its duration is right but its position may not be.
+span on the path, its duration is right but its position may not be. Two cases can misplace the
+blame, though every shift is reported:
+
+- **Timeouts.** An awaited child that really outlived its parent looks skewed. If it's short enough
+  to fit, it's moved inside, and can take the blame for time before it really began.
+- **Siblings from one skewed host.** Those that land outside their parent are each moved to its
+  edge, and not as a group. They overlap there, so one can hide the others.
 
 ## What's proved
 For every list of spans, `analyze` ends without a panic. Whenever it returns an analysis:
@@ -89,6 +105,9 @@ For every list of spans, `analyze` ends without a panic. Whenever it returns an 
 - Work that wasn't awaited never gets the blame, and nor does anything inside it.
 - A span is only blamed for time inside its clipped times, and never for the moment just before one
   of its awaited children finished, unless that child took no time.
+- An overlap doesn't hand a child's delay to its parent. If an awaited child that took any time was
+  over half done by the end of one of its parent's segments, that segment only reaches back to the
+  end of a child that ended at least as near.
 - A correction never changes a span's duration. Afterward no child begins before its parent, and an
   awaited child that's short enough is inside it.
 - A child that was recorded inside its parent moves just as its parent does. If no child begins
@@ -99,6 +118,8 @@ For every list of spans, `analyze` ends without a panic. Whenever it returns an 
 
 ## What's only tested
 - How far a skewed span moves, exactly which children the walk follows, and that just the valid
-  lists are accepted. These are compared with a slow model, on random and on small traces.
+  lists are accepted. These are compared with a slow model, on random, crowded and small traces.
+- That calls made one after another keep their shares when their clocks are slightly out, on
+  simulated requests.
 - `ranking()`, which `Problem` is reported, and times near the limits of an Int, by examples.
-- That a million spans can be handled, whether they're deep, wide or skewed.
+- That a million spans can be handled, whether they're deep, wide, skewed or overlapping.

@@ -156,6 +156,13 @@ test "the walk uses times that have been corrected and clipped" {
   expect path(abandoned) == "root 0..60, slow 60..100"
 }
 
+test "a timeout, or siblings from one skewed host, misplace the blame as README.md warns" {
+  expect path([root(0, 100), child("timed_out", "root", 60, 130)])
+    == "root 0..30, timed_out 30..100"
+  expect path([root(0, 100), child("a", "root", 1010, 1040), child("b", "root", 1040, 1090)])
+    == "root 0..50, b 50..100"
+}
+
 test "a share adds up a span's segments, and the ranking leaves out those with none" {
   analysis = analyze([
     child("query", "api", 30, 80),
