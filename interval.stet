@@ -1,7 +1,12 @@
 // A stretch of time, which includes its start but not its end.
 pub data Interval { start: Int, end: Int } where 0 <= i128(end) - start <= Int.max_value()
 
-pub fn Interval.duration(self) -> Int { @end - @start }
+pub fn Interval.duration(self) -> Int {
+  // Other claims call this as the code does, so a slip here would otherwise go unnoticed.
+  claim @start + result == @end
+
+  @end - @start
+}
 
 pub fn Interval.has(self, time: Int) -> Bool { @start <= time < @end }
 

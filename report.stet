@@ -17,11 +17,12 @@ pub spec fn was_corrected(tree: Tree, placements: [Placement], at: Int) -> Bool 
     and placements[at].shift != placements[parent].shift
 }
 
-// Says that every correction is listed, with its amount, and that nothing else is.
+// Says that each correction is listed once, in order and with its amount, and that nothing else is.
 pub spec fn lists_corrections(tree: Tree, placements: [Placement], listed: [Correction]) -> Bool {
-  (every entry in listed {
-    was_corrected(tree, placements, entry.span) and entry.shift == placements[entry.span].shift
-  })
+  listed.strictly_sorted((a, b) => a.span < b.span)
+    and (every entry in listed {
+      was_corrected(tree, placements, entry.span) and entry.shift == placements[entry.span].shift
+    })
     and every at in 0..placements.size {
       if was_corrected(tree, placements, at) {
         any entry in listed { entry.span == at }
@@ -29,13 +30,14 @@ pub spec fn lists_corrections(tree: Tree, placements: [Placement], listed: [Corr
     }
 }
 
-// Says that every span that was clipped is listed, with what it lost, and that nothing else is.
+// Says that each clip is listed once, in order and with what was lost, and that nothing else is.
 pub spec fn lists_clips(placements: [Placement], listed: [Clip]) -> Bool {
-  (every entry in listed {
-    placements.get(entry.span) is some(placed)
-      and placed.clipped != placed.corrected
-      and placed.clipped.duration() + entry.lost == placed.corrected.duration()
-  })
+  listed.strictly_sorted((a, b) => a.span < b.span)
+    and (every entry in listed {
+      placements.get(entry.span) is some(placed)
+        and placed.clipped != placed.corrected
+        and placed.clipped.duration() + entry.lost == placed.corrected.duration()
+    })
     and every at, placed in placements {
       if placed.clipped != placed.corrected {
         any entry in listed { entry.span == at }
