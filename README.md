@@ -113,13 +113,15 @@ For every list of spans, `analyze` ends without a panic. Whenever it returns an 
 - A child that was recorded inside its parent moves just as its parent does. If no child begins
   before its parent and no awaited one ends after it, nothing moves.
 - Each span is clipped to exactly the part that's inside its clipped parent. Every clip and every
-  correction is reported with its amount, and nothing else is.
+  correction is reported once with its amount, in the order of your list, and nothing else is.
 - Each of `shares` is that span's time in the timeline, and they add up to the root's duration.
+- `ranking()` has each span that got any blame once, with its share and that share's fraction of the
+  total. Larger shares come first, and equal ones are in the order of your list.
 
 ## What's only tested
 - How far a skewed span moves, exactly which children the walk follows, and that just the valid
   lists are accepted. These are compared with a slow model, on random, crowded and small traces.
 - That calls made one after another keep their shares when their clocks are slightly out, on
   simulated requests.
-- `ranking()`, which `Problem` is reported, and times near the limits of an Int, by examples.
+- Which `Problem` is reported, and times near the limits of an Int, by examples.
 - That a million spans can be handled, whether they're deep, wide, skewed or overlapping.

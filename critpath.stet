@@ -101,4 +101,11 @@ pub fn analyze(spans: [Span]) -> Analysis fails Problem {
 }
 
 // Returns the spans that got any blame, largest share first.
-pub fn Analysis.ranking(self) -> List<Share> { shares.rank(@shares) }
+pub fn Analysis.ranking(self) -> List<Share> {
+  claim shares.is_ranking_of(result, @shares)
+  claim every share in result {
+    identical(share.fraction, F64(share.time) / F64(@shares.sum()))
+  }
+
+  shares.rank(@shares)
+}

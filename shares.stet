@@ -31,12 +31,39 @@ pub fn add_up(timeline: [Segment], span_count: Size, whole: ProofOnly<Interval>)
   times
 }
 
+// Says that each span that has any time is ranked once with that time, and that no other is. Larger
+// shares come first, and equal ones are in the order that their spans were listed.
+pub spec fn is_ranking_of(ranking: [Share], times: [Int]) -> Bool {
+  ranking.strictly_sorted((a, b) => a.time > b.time or (a.time == b.time and a.span < b.span))
+    and (every share in ranking {
+      share.span < times.size and share.time == times[share.span] > 0
+    })
+    and every span, time in times {
+      if time > 0 {
+        any share in ranking { share.span == span }
+      }
+    }
+}
+
 // Returns the spans that have any time, largest share first, and then in the order they were
 // listed.
 pub fn rank(times: [Int]) -> List<Share> {
+  claim is_ranking_of(result, times)
+  claim every share in result {
+    identical(share.fraction, F64(share.time) / F64(times.sum()))
+  }
+
   total = times.sum(time => i128(time))
   var ranking = List<Share>()
   for span, time in times {
+    invariant ranking.strictly_sorted((a, b) => a.span < b.span)
+    invariant every share in ranking { share.span < span and share.time == times[share.span] }
+    invariant every at in 0..span {
+      if times[at] > 0 {
+        any share in ranking { share.span == at }
+      }
+    }
+
     if time > 0 {
       ranking.push(Share { span, time, fraction: F64(time) / F64(total) })
     }

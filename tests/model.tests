@@ -80,6 +80,18 @@ fn expect_agreement(spans: [Span]) {
     == blame.chunks_by(span => span).map(run => (run[0], Int(run.size)))
   expect analysis.shares == List.filled_by(spans.size, at => Int(blame.count(span => span == at)))
 
+  var ranking = List<(Int, Int, F64)>()
+  for time in reverse 1..=blame.size {
+    for at in 0..spans.size {
+      if blame.count(span => span == at) == time {
+        ranking.push((at, time, F64(time) / F64(blame.size)))
+      }
+    }
+  }
+
+  expect analysis.ranking().map(share => (Int(share.span), Int(share.time), share.fraction))
+    == ranking
+
   var corrections = List<(Int, Int)>(), losses = List<(Int, Int)>()
   for at, span in spans {
     if parent_of(spans, at) is some(above) and shifts[at] != shifts[above] {
