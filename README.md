@@ -110,6 +110,8 @@ For every list of spans, `analyze` ends without a panic. Whenever it returns an 
   end of a child that ended at least as near.
 - A correction never changes a span's duration. Afterward no child begins before its parent, and an
   awaited child that's short enough is inside it.
+- Each span moves by exactly the amount that the table above gives. One that's on neither its
+  parent's clock nor the root's stops at its parent's edge, and goes no further in.
 - A child that was recorded inside its parent moves just as its parent does. If no child begins
   before its parent and no awaited one ends after it, nothing moves.
 - Each span is clipped to exactly the part that's inside its clipped parent. Every clip and every
@@ -119,8 +121,8 @@ For every list of spans, `analyze` ends without a panic. Whenever it returns an 
   total. Larger shares come first, and equal ones are in the order of your list.
 
 ## What's only tested
-- How far a skewed span moves, exactly which children the walk follows, and that just the valid
-  lists are accepted. These are compared with a slow model, on random, crowded and small traces.
+- Exactly which children the walk follows, and that just the valid lists are accepted. These are
+  compared with a slow model, on random, crowded and small traces.
 - That calls made one after another keep their shares when their clocks are slightly out, on
   simulated requests.
 - Which `Problem` is reported, and times near the limits of an Int, by examples.

@@ -32,13 +32,50 @@ pub spec fn agrees_with(child: Span, parent: Span) -> Bool {
   parent.start <= child.start and (child.end <= parent.end or not child.is_awaited)
 }
 
+// Returns the shift that README.md's table gives a child whose parent has moved by `inherited`. It
+// may not fit in an Int.
+pub spec fn shift_by_rule(child: Span, parent: Span, inherited: Int) -> Int {
+  // These are the shifts that would line the child's start, or its end, up with the parent's.
+  to_start = parent.start + inherited - child.start
+  to_end = parent.end + inherited - child.end
+  if not child.is_awaited {
+    return if to_start <= inherited { inherited } else { max(to_start, 0) }
+  }
+
+  if to_end < to_start {
+    // The child is too long to fit, so it only has to begin during its parent.
+    too_late = parent.end + inherited - child.start
+    if to_start <= inherited < too_late { return inherited }
+    return if to_start <= 0 < too_late { 0 } else { to_start }
+  }
+
+  if to_start <= inherited <= to_end { return inherited }
+  if to_start <= 0 <= to_end { 0 } else { max(to_start, min(inherited, to_end)) }
+}
+
+// Says that a child which is on neither its parent's clock nor the root's was moved no further than
+// it had to be. It's at the edge of its parent that it came in by, or at the start if it can't fit.
+pub spec fn is_least_move(placed: Placement, parent: Placement) -> Bool {
+  child = placed.corrected
+  around = parent.corrected
+  placed.shift == parent.shift
+    or placed.shift == 0
+    or if placed.shift > parent.shift or child.duration() > around.duration() {
+      child.start == around.start
+    } else {
+      child.end == around.end
+    }
+}
+
 // Says all that's promised of the span at `at`.
 pub spec fn is_well_placed(spans: [Span], tree: Tree, placements: [Placement], at: Int) -> Bool {
   spans.size == tree.parents.size == placements.size
     and 0 <= at < spans.size
     and is_rigid_move(spans[at], placements[at])
     and if tree.parents[at] is some(parent) {
-      is_corrected(spans[at], placements[at], placements[parent])
+      placements[at].shift == shift_by_rule(spans[at], spans[parent], placements[parent].shift)
+        and is_corrected(spans[at], placements[at], placements[parent])
+        and is_least_move(placements[at], placements[parent])
         and placements[at].clipped
           == placements[at].corrected.clipped_to(placements[parent].clipped)
         and if agrees_with(spans[at], spans[parent]) {

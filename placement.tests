@@ -48,6 +48,13 @@ test "a branch moves as one, and a second skewed clock inside it is corrected to
   expect placements[0].corrected == Interval { start: 65, end: 70 }
 }
 
+test "a child goes to the edge that it's nearer to once it has moved with its parent" {
+  // As it was recorded, the query is after where the api ends up. On the api's clock, it's before.
+  placements =
+    place([root(0, 100), child("api", "root", 1000, 1080), child("query", "api", 990, 995)])
+  expect placements[2].corrected == Interval { start: 20, end: 25 }
+}
+
 test "calls from a skewed host to one on the root's clock keep their times, and so their order" {
   placements = place([
     root(0, 100),
