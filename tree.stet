@@ -1,5 +1,8 @@
 // Links a list of spans, in any order, into a tree. From here on, a span is known by its position
 // in that list. Nothing recurses, so a tree can be as deep as it is large.
+part proofs/cycles
+
+import ./shape { ancestor_of, has_bad_shape, is_one_tree, is_own_ancestor, parent_of }
 import ./span { Problem, Span }
 
 pub type Tree {
@@ -29,9 +32,30 @@ pub fn Tree.new(spans: [Span]) -> Tree fails Problem {
     every at, span in spans { is_parent(spans, span, result.parents[at]) }
   }
 
+  claim succeeds == is_one_tree(spans)
+  claim if fails problem { has_bad_shape(spans, problem) }
+
   parents = find_parents(spans)
   root = find_root(spans)
-  Tree { root, parents, depths: find_depths(spans, parents) }
+  tree = Tree { root, parents, depths: find_depths(spans, parents) }
+  prove every at in 0..spans.size { not is_own_ancestor(spans, at) } by {
+    prove every steps in 1..=spans.size { ancestor_of(spans, at, steps) != some(at) } by {
+      ancestors_are_shallower(spans, tree, at, steps)
+    }
+  }
+
+  tree
+}
+
+// Says that these are the positions of the parents that the spans name.
+spec fn are_parents(spans: [Span], parents: [Size?]) -> Bool {
+  spans.size == parents.size and every at, parent in parents {
+    if parent is some(above) {
+      above < parents.size and parent_of(spans, at) == some(Int(above))
+    } else {
+      parent_of(spans, at) is none
+    }
+  }
 }
 
 // Returns every position, with each parent somewhere before its children.
@@ -75,9 +99,16 @@ fn find_parents(spans: [Span]) -> List<Size?> fails Problem {
     every at, span in spans { is_parent(spans, span, result[at]) }
   }
 
+  claim if succeeds {
+    spans.all_distinct(span => span.id) and are_parents(spans, result)
+  }
+
+  claim if fails problem { has_bad_shape(spans, problem) }
+
   var positions = Map<Str, Size>()
   for at, span in spans {
     invariant every id, position in positions { position < at and spans[position].id == id }
+    invariant every earlier in 0..at { positions.get(spans[earlier].id) == some(earlier) }
 
     if positions.has(span.id) { fail Problem.duplicate_id(span.id) }
     positions[span.id] = at
@@ -100,6 +131,8 @@ fn find_root(spans: [Span]) -> Size fails Problem {
   claim if succeeds {
     every at, span in spans { (span.parent is none) == (at == result) }
   }
+
+  claim if fails problem { has_bad_shape(spans, problem) }
 
   root = spans.find_where(span => span.parent is none) else fail Problem.no_root
   if spans[root + 1..].first_where(span => span.parent is none) is some(other) {
@@ -127,11 +160,8 @@ spec fn are_consistent(parents: [Size?], depths: [Int?]) -> Bool {
 }
 
 fn find_depths(spans: [Span], parents: [Size?]) -> List<Int> fails Problem {
-  proved require spans.size == parents.size
-  proved require every parent in parents {
-    if parent is some(above) { above < parents.size }
-  }
-
+  proved require are_parents(spans, parents)
+  claim if fails problem { has_bad_shape(spans, problem) }
   claim if succeeds {
     result.size == parents.size and every depth in result { depth >= 0 }
   }
@@ -156,7 +186,9 @@ fn find_depths(spans: [Span], parents: [Size?]) -> List<Int> fails Problem {
 // Climbs from `first` to the nearest span whose depth is known, and fills in the depths on the way
 // back down, so that no span is climbed through again.
 fn fill_depth(spans: [Span], parents: [Size?], first: Size, edit depths: [Int?]) fails Problem {
-  proved require first < spans.size == parents.size and are_consistent(parents, depths)
+  proved require first < spans.size and are_parents(spans, parents)
+  proved require are_consistent(parents, depths)
+  claim if fails problem { has_bad_shape(spans, problem) }
   claim if succeeds {
     are_consistent(parents, depths) and depths[first] is not none
   }
@@ -171,7 +203,11 @@ fn fill_depth(spans: [Span], parents: [Size?], first: Size, edit depths: [Int?])
     decreases parents.size - climbed.size
 
     // A climb that's longer than the list is going around a cycle.
-    if climbed.size == parents.size { fail Problem.own_ancestor(spans[at].id) }
+    if climbed.size == parents.size {
+      proof long_climb_ends_on_cycle(spans, parents, first, climbed, at)
+      fail Problem.own_ancestor(spans[at].id)
+    }
+
     climbed.push(at)
     at = parent
   }

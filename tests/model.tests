@@ -1,6 +1,6 @@
 // Compares the package with a slow model, which tries shifts one by one and asks of each tick who
 // was to blame. It calls none of the package's code.
-import critpath { Span, analyze }
+import critpath { Problem, Span, analyze }
 import random
 
 fn position_of(spans: [Span], id: Str) -> Int {
@@ -187,7 +187,30 @@ fn is_valid(spans: [Span]) -> Bool {
   reached.size == spans.size
 }
 
-test "every small list is accepted if it's a tree, and refused if it isn't" {
+// Returns every problem that the list has. Any one of them may be reported.
+fn model_problems(spans: [Span]) -> List<Problem> {
+  var problems = List<Problem>()
+  roots = spans.filter(span => span.parent is none)
+  if roots.is_empty() { problems.push(:no_root) }
+  for n in 1..roots.size { problems.push(:second_root(roots[n].id)) }
+  for span in spans {
+    if spans.count(other => other.id == span.id) > 1 { problems.push(:duplicate_id(span.id)) }
+    if span.end < span.start { problems.push(:ends_before_start(span.id)) }
+    if span.parent is some(id) and not spans.any(other => other.id == id) {
+      problems.push(:unknown_parent(span.id))
+    }
+
+    var above = span.parent
+    for _ in spans {
+      if above == some(span.id) { problems.push(:own_ancestor(span.id)) }
+      above = spans.first_where(other => some(other.id) == above)?.parent
+    }
+  }
+
+  problems
+}
+
+test "every small list is accepted if it's a tree, or else refused for a problem that it has" {
   // Each of the four spans can have no parent, any of the four, or one that's missing.
   ids = ["a", "b", "c", each("d", "a")]
   last_end = each(1, -1)
@@ -199,6 +222,10 @@ test "every small list is accepted if it's a tree, and refused if it isn't" {
       end: if at == 3 { last_end } else { 1 },
     })
 
-    if is_valid(spans) { expect_agreement(spans) } else { expect analyze(spans) fails _ }
+    if is_valid(spans) {
+      expect_agreement(spans)
+    } else {
+      expect analyze(spans) fails problem and model_problems(spans).has(problem)
+    }
   }
 }
