@@ -13,6 +13,7 @@ None.
 7. A trace whose clocks agree isn't shifted.
 8. An awaited child that overlaps the next on the path by under half its length is followed, unless
    a sibling ended at least as near.
+9. A valid trace is never refused, and a refusal names a fault that the trace really has.
 
 ## Other rules
 - The root's own `is_awaited` is ignored, since it has no parent to wait for it.
@@ -22,4 +23,5 @@ None.
   that's listed first.
 - A child that takes no time, once it's clipped, is passed over.
 - In the ranking, equal shares are in the order that their spans were listed.
-- If a trace has several faults, only one is reported.
+- If a trace has several faults, only one is reported, and a fault in its shape comes before one in
+  its times.

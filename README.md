@@ -99,7 +99,15 @@ blame, though every shift is reported:
   edge, and not as a group. They overlap there, so one can hide the others.
 
 ## What's proved
-For every list of spans, `analyze` ends without a panic. Whenever it returns an analysis:
+For every list of spans, with times anywhere in an Int's range:
+
+- `analyze` ends without a panic.
+- It accepts the list if it's one tree, no span ends before it starts, and every duration, shift and
+  corrected time fits in an Int. It refuses any other. So a tree whose clocks agree is always
+  accepted, if its durations are from 0 to the largest Int.
+- A `Problem` is one that the list really has, and the span that it names is one at fault.
+
+Whenever it returns an analysis:
 
 - The timeline covers the root's duration exactly, with no gaps, overlaps or empty segments.
 - Work that wasn't awaited never gets the blame, and nor does anything inside it.
@@ -121,9 +129,8 @@ For every list of spans, `analyze` ends without a panic. Whenever it returns an 
   total. Larger shares come first, and equal ones are in the order of your list.
 
 ## What's only tested
-- Exactly which children the walk follows, and that just the valid lists are accepted. These are
-  compared with a slow model, on random, crowded and small traces.
+- Exactly which children the walk follows. That's compared with a slow model, on random, crowded and
+  small traces.
 - That calls made one after another keep their shares when their clocks are slightly out, on
   simulated requests.
-- Which `Problem` is reported, and times near the limits of an Int, by examples.
 - That a million spans can be handled, whether they're deep, wide, skewed or overlapping.

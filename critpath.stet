@@ -7,6 +7,7 @@ must not panic
 import ./interval
 import ./placement
 import ./report
+import ./shape
 import ./shares
 import ./span
 import ./tree { Tree, is_parent }
@@ -38,6 +39,16 @@ pub data Analysis {
 // Finds the critical path through one tree of spans, which may be listed in any order.
 pub fn analyze(spans: [Span]) -> Analysis fails Problem {
   claim terminates
+
+  // Just the valid traces are accepted, and a refusal names a fault that the trace really has.
+  claim succeeds == (shape.is_one_tree(spans) and placement.has_usable_times(spans, Tree(spans)))
+  claim if fails problem {
+    if shape.is_one_tree(spans) {
+      placement.has_bad_times(spans, Tree(spans), problem)
+    } else {
+      shape.has_bad_shape(spans, problem)
+    }
+  }
 
   // The tree that the other claims speak of is the one that the ids describe.
   claim if succeeds {

@@ -86,6 +86,41 @@ pub spec fn is_well_placed(spans: [Span], tree: Tree, placements: [Placement], a
     }
 }
 
+// Returns the shift that the rule gives the span at `at`, working down from the root.
+pub spec fn total_shift(spans: [Span], tree: Tree, at: Int) -> Int {
+  decreases tree.depths.get(at) else 0
+
+  if not (0 <= at < spans.size and spans.size == tree.parents.size) { return 0 }
+  parent = tree.parents[at] else return 0
+  shift_by_rule(spans[at], spans[parent], total_shift(spans, tree, parent))
+}
+
+// Says that a span's duration, its shift and its corrected times each fit in an Int.
+pub spec fn is_in_range(span: Span, shift: Int) -> Bool {
+  span.end - span.start <= Int.max_value()
+    and Int.min_value() <= shift <= Int.max_value()
+    and Int.min_value() <= span.start + shift
+    and span.end + shift <= Int.max_value()
+}
+
+// Says that no span ends before it starts, and that every answer fits in an Int.
+pub spec fn has_usable_times(spans: [Span], tree: Tree) -> Bool {
+  every at, span in spans {
+    span.start <= span.end and is_in_range(span, total_shift(spans, tree, at))
+  }
+}
+
+// Says that the times of the span that this problem names are unusable, for this very reason.
+pub spec fn has_bad_times(spans: [Span], tree: Tree, problem: Problem) -> Bool {
+  match problem {
+    :ends_before_start(id) => any span in spans { span.id == id and span.end < span.start }
+    :out_of_range(id) => any at, span in spans {
+      span.id == id and not is_in_range(span, total_shift(spans, tree, at))
+    }
+    else => false
+  }
+}
+
 // Returns a placement for each span, in the same order.
 pub fn place_all(spans: [Span], tree: Tree) -> List<Placement> fails Problem {
   proved require tree.parents.size == spans.size
@@ -94,14 +129,25 @@ pub fn place_all(spans: [Span], tree: Tree) -> List<Placement> fails Problem {
     every at in 0..spans.size { is_well_placed(spans, tree, result, at) }
   }
 
+  claim succeeds == has_usable_times(spans, tree)
+  claim if fails problem { has_bad_times(spans, tree, problem) }
+
   // Every placement but the root's is replaced below.
   var placements = List.filled(spans.size, place_root(spans[tree.root]))
   order = tree.parents_first()
   for done, at in order {
     invariant is_well_placed(spans, tree, placements, tree.root)
     invariant every step in 0..done { is_well_placed(spans, tree, placements, order[step]) }
+    invariant placements[tree.root].shift == 0
+    invariant every step in 0..done {
+      placements[order[step]].shift == total_shift(spans, tree, order[step])
+    }
 
     if tree.parents[at] is some(parent) {
+      prove is_well_placed(spans, tree, placements, parent)
+      prove placements[parent].shift == total_shift(spans, tree, parent)
+      prove total_shift(spans, tree, at)
+        == shift_by_rule(spans[at], spans[parent], placements[parent].shift)
       placements[at] = place_child(spans[at], placements[parent])
     }
   }

@@ -1,6 +1,7 @@
 // Laws about whole traces, which follow from the claims on `analyze`. Users can't import this file.
 import ./critpath { Placement, Span, analyze }
-import ./placement { agrees_with, is_well_placed }
+import ./placement { agrees_with, is_well_placed, total_shift }
+import ./shape { is_one_tree }
 import ./tree { Tree }
 
 // If no child starts before its parent, and no awaited one ends after it, nothing is shifted.
@@ -14,6 +15,20 @@ pub proof fn good_clocks_are_left_alone(spans: [Span]) {
     prove every at in 0..spans.size { analysis.placements[at].shift == 0 } by {
       is_unshifted(spans, Tree(spans), analysis.placements, at)
     }
+
+    // Naming an entry saves the prover a long search.
+    prove analysis.corrections.first() is none
+  }
+}
+
+// A tree whose clocks agree is never refused, however near its times are to the limits of an Int.
+pub proof fn good_traces_are_accepted(spans: [Span]) {
+  require is_one_tree(spans), all_agree(spans)
+  require every span in spans { 0 <= span.end - span.start <= Int.max_value() }
+  claim analyze(spans) succeeds
+
+  prove every at in 0..spans.size { total_shift(spans, Tree(spans), at) == 0 } by {
+    needs_no_shift(spans, Tree(spans), at)
   }
 }
 
@@ -36,4 +51,16 @@ proof fn is_unshifted(spans: [Span], tree: Tree, placements: [Placement], at: In
   decreases tree.depths[at]
 
   if tree.parents[at] is some(parent) { is_unshifted(spans, tree, placements, parent) }
+}
+
+proof fn needs_no_shift(spans: [Span], tree: Tree, at: Int) {
+  require spans.size == tree.parents.size, 0 <= at < spans.size
+  require every other, parent in tree.parents {
+    if parent is some(above) { agrees_with(spans[other], spans[above]) }
+  }
+
+  claim total_shift(spans, tree, at) == 0
+  decreases tree.depths[at]
+
+  if tree.parents[at] is some(parent) { needs_no_shift(spans, tree, parent) }
 }
