@@ -110,6 +110,8 @@ For every list of spans, with times anywhere in an Int's range:
 Whenever it returns an analysis:
 
 - The timeline covers the root's duration exactly, with no gaps, overlaps or empty segments.
+- Each moment is blamed on the span that step 3 above gives, including its ties and cuts, and
+  neighboring segments have different spans. So the placements allow just one timeline.
 - Work that wasn't awaited never gets the blame, and nor does anything inside it.
 - A span is only blamed for time inside its clipped times, and never for the moment just before one
   of its awaited children finished, unless that child took no time.
@@ -129,8 +131,8 @@ Whenever it returns an analysis:
   total. Larger shares come first, and equal ones are in the order of your list.
 
 ## What's only tested
-- Exactly which children the walk follows. That's compared with a slow model, on random, crowded and
-  small traces.
+- That the rules which the claims state are the ones meant. The whole analysis is compared with a
+  slow model that was written separately, on random, crowded and small traces.
 - That calls made one after another keep their shares when their clocks are slightly out, on
   simulated requests.
 - That a million spans can be handled, whether they're deep, wide, skewed or overlapping.

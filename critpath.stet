@@ -4,6 +4,7 @@ pub module
 
 must not panic
 
+import ./blame { Trace }
 import ./interval
 import ./placement
 import ./report
@@ -62,6 +63,13 @@ pub fn analyze(spans: [Span]) -> Analysis fails Problem {
         walk.covers_exactly(result.timeline, Interval { start: recorded.start, end: recorded.end })
       }
     }
+  }
+
+  // With the claim above, this allows only one timeline.
+  claim if succeeds {
+    trace = Trace { spans, tree: Tree(spans), placements: result.placements }
+    walk.is_merged(result.timeline)
+      and every segment in result.timeline { walk.follows_rule(trace, segment) }
   }
 
   claim if succeeds {

@@ -1,6 +1,7 @@
 // Laws about whole traces, which follow from the claims on `analyze`. Users can't import this file.
 import ./critpath { Placement, Span, analyze }
 import ./placement { agrees_with, is_well_placed, total_shift }
+import ./report { was_corrected }
 import ./shape { is_one_tree }
 import ./tree { Tree }
 
@@ -17,7 +18,11 @@ pub proof fn good_clocks_are_left_alone(spans: [Span]) {
     }
 
     // Naming an entry saves the prover a long search.
-    prove analysis.corrections.first() is none
+    prove analysis.corrections.size == 0 by {
+      if analysis.corrections.size > 0 {
+        prove was_corrected(Tree(spans), analysis.placements, analysis.corrections[0].span)
+      }
+    }
   }
 }
 

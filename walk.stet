@@ -1,4 +1,7 @@
 // Walks backward from the root's finish, to find who was responsible for each moment.
+part proofs/course
+
+import ./blame { Trace }
 import ./interval { Interval }
 import ./placement { Placement }
 import ./span { Span }
@@ -91,10 +94,24 @@ pub spec fn hides_no_child(
   }
 }
 
+// Says that the rule blames this segment's span for every tick of it.
+pub spec fn follows_rule(trace: Trace, segment: Segment) -> Bool {
+  every tick in segment.during.start..segment.during.end { trace.culprit(tick) == segment.span }
+}
+
+// Says that no span's stretch of blame is split in two.
+pub spec fn is_merged(timeline: [Segment]) -> Bool {
+  every i in 1..timeline.size { timeline[i - 1].span != timeline[i].span }
+}
+
 // Returns the timeline, earliest segment first.
 pub fn find_timeline(spans: [Span], tree: Tree, placements: [Placement]) -> List<Segment> {
+  spec trace = Trace { spans, tree, placements }
+
   proved require is_nested(spans, tree, placements)
   claim covers_exactly(result, placements[tree.root].clipped)
+  claim every segment in result { follows_rule(trace, segment) }
+  claim is_merged(result)
   claim every segment in result { is_fair(spans, tree, placements, segment) }
   claim every segment in result { hides_no_child(spans, tree, placements, segment) }
 
@@ -111,9 +128,19 @@ pub fn find_timeline(spans: [Span], tree: Tree, placements: [Placement]) -> List
     invariant reaches_back(latest_first, whole.end, covered)
     invariant every segment in latest_first { is_fair(spans, tree, placements, segment) }
     invariant every segment in latest_first { hides_no_child(spans, tree, placements, segment) }
+    invariant every segment in latest_first { follows_rule(trace, segment) }
+    invariant is_on_course(trace, at, cursor, covered)
+    invariant is_merged(latest_first)
+    invariant if latest_first.last() is some(last) {
+      placements[last.span].clipped.start == covered or tree.depths[last.span] < tree.depths[at]
+    }
+
     decreases (covered - whole.start, Int.max_value() - tree.depths[at], cursor - whole.start)
 
     if child_to_follow(candidates, at, cursor) is some(child) {
+      proof follows_child(trace, candidates, child, cursor)
+      proof goes_down(trace, at, cursor, covered, child.span)
+
       // Any time since that child finished is this span's own.
       if child.during.end < covered {
         during = Interval { start: child.during.end, end: covered }
@@ -129,6 +156,9 @@ pub fn find_timeline(spans: [Span], tree: Tree, placements: [Placement]) -> List
         cursor = child.during.start
       }
     } else {
+      proof follows_none(trace, candidates, at, cursor)
+      proof goes_up(trace, at, cursor, covered)
+
       // The rest of this span is its own, and the walk goes back up to whatever came before it.
       during = Interval { start: placements[at].clipped.start, end: covered }
       latest_first.push(Segment { span: at, during })
@@ -145,14 +175,23 @@ pub fn find_timeline(spans: [Span], tree: Tree, placements: [Placement]) -> List
 
 // Returns the nearest ancestor that began before this span did, or else the root.
 fn nearest_begun_before(spans: [Span], tree: Tree, placements: [Placement], from: Size) -> Size {
+  spec trace = Trace { spans, tree, placements }
+
   proved require is_nested(spans, tree, placements) and is_awaited_by_root(spans, tree, from)
   claim is_awaited_by_root(spans, tree, result)
   claim placements[result].clipped.contains(placements[from].clipped)
   claim result == tree.root or placements[result].clipped.start < placements[from].clipped.start
+  claim every tick in placements[tree.root].clipped.start..placements[from].clipped.start {
+    resumed(trace, result, trace.start(from), tick) == resumed(trace, from, trace.start(from), tick)
+  }
 
   var at = from
   while placements[at].clipped.start == placements[from].clipped.start
       and tree.parents[at] is some(parent) {
+    invariant every tick in placements[tree.root].clipped.start..placements[from].clipped.start {
+      resumed(trace, at, trace.start(from), tick) == resumed(trace, from, trace.start(from), tick)
+    }
+
     decreases tree.depths[at]
 
     at = parent
@@ -183,10 +222,26 @@ proof fn is_inside_root(spans: [Span], tree: Tree, placements: [Placement], at: 
 spec fn are_in_order(candidates: [Candidate]) -> Bool {
   every later in 0..candidates.size {
     every earlier in 0..later {
-      (candidates[earlier].parent, candidates[earlier].during.end)
-        <= (candidates[later].parent, candidates[later].during.end)
+      a = candidates[earlier]
+      b = candidates[later]
+      (a.parent, a.during.end, b.during.start, b.span)
+        <= (b.parent, b.during.end, a.during.start, a.span)
     }
   }
+}
+
+// Says that these are just the awaited children that took any time, with their clipped times.
+spec fn are_candidates(trace: Trace, candidates: [Candidate]) -> Bool {
+  (every child in candidates {
+    is_awaited_child(trace.spans, trace.tree, trace.placements, child.span, child.parent)
+      and child.during == trace.placements[child.span].clipped
+  })
+    and every at, parent in trace.tree.parents {
+      if parent is some(above)
+          and is_awaited_child(trace.spans, trace.tree, trace.placements, at, above) {
+        any child in candidates { child.span == at }
+      }
+    }
 }
 
 // Returns the awaited children that took any time, ordered by their parent and then by their end.
@@ -194,16 +249,7 @@ spec fn are_in_order(candidates: [Candidate]) -> Bool {
 fn find_candidates(spans: [Span], tree: Tree, placements: [Placement]) -> List<Candidate> {
   proved require spans.size == tree.parents.size == placements.size
   claim are_in_order(result)
-  claim every child in result {
-    is_awaited_child(spans, tree, placements, child.span, child.parent)
-      and child.during == placements[child.span].clipped
-  }
-
-  claim every at, parent in tree.parents {
-    if parent is some(above) and is_awaited_child(spans, tree, placements, at, above) {
-      any child in result { child.span == at }
-    }
-  }
+  claim are_candidates(Trace { spans, tree, placements }, result)
 
   var candidates = List<Candidate>()
   for at, span in spans {
@@ -242,7 +288,11 @@ fn child_to_follow(candidates: [Candidate], parent: Size, time: Int) -> Candidat
 
   claim every child in candidates {
     if child.parent == parent and child.is_over_half_done(time) {
-      result is some(chosen) and not child.ends_nearer(chosen, time)
+      result is some(chosen)
+        and not child.ends_nearer(chosen, time)
+        and if child.during.end == chosen.during.end {
+          (chosen.during.start, chosen.span) <= (child.during.start, child.span)
+        }
     }
   }
 
