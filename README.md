@@ -115,6 +115,9 @@ Whenever it returns an analysis:
 - Work that wasn't awaited never gets the blame, and nor does anything inside it.
 - A span is only blamed for time inside its clipped times, and never for the moment just before one
   of its awaited children finished, unless that child took no time.
+- If an awaited child runs into the next span on the path, its sibling, by under half its own
+  length, then the time just before that sibling began goes to the child or to something inside it,
+  unless another awaited sibling ended at least as near.
 - An overlap doesn't hand a child's delay to its parent. If an awaited child that took any time was
   over half done by the end of one of its parent's segments, that segment only reaches back to the
   end of a child that ended at least as near.

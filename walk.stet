@@ -211,7 +211,7 @@ spec fn reaches_back(segments: [Segment], end: Int, start: Int) -> Bool {
     }
 }
 
-proof fn is_inside_root(spans: [Span], tree: Tree, placements: [Placement], at: Int) {
+pub proof fn is_inside_root(spans: [Span], tree: Tree, placements: [Placement], at: Int) {
   require is_nested(spans, tree, placements), 0 <= at < spans.size
   claim placements[tree.root].clipped.contains(placements[at].clipped)
   decreases tree.depths[at]
