@@ -136,6 +136,8 @@ Whenever it returns an analysis:
 ## What's only tested
 - That the rules which the claims state are the ones meant. The whole analysis is compared with a
   slow model that was written separately, on random, crowded and small traces.
+- That stretching a trace to the limits of an Int stretches its answers in the same way. Refusals
+  at those limits are also compared with a model that uses wider numbers.
 - That calls made one after another keep their shares when their clocks are slightly out, on
   simulated requests.
 - That a million spans can be handled, whether they're deep, wide, skewed or overlapping.

@@ -108,7 +108,7 @@ fn expect_agreement(spans: [Span]) {
 }
 
 // Most children are about inside their parents and on their clocks, so that paths are long.
-fn random_trace(edit rng: random.Rng) -> List<Span> {
+pub fn random_trace(edit rng: random.Rng) -> List<Span> {
   var spans: List<Span> = [Span { id: "0", start: -10, end: rng.between(-10, 30) }]
   var skews: List<Int> = [0]
   for at in 1..rng.between(1, 16) {
@@ -137,7 +137,7 @@ test "random traces agree with the model" (seed: u64) {
 }
 
 // Each parent has several children in a few ticks, so that they overlap and tie at every level.
-fn crowded_trace(edit rng: random.Rng) -> List<Span> {
+pub fn crowded_trace(edit rng: random.Rng) -> List<Span> {
   var spans: List<Span> = [Span { id: "0", start: 0, end: rng.between(8, 40) }]
   for at in 1..30 {
     parent = spans[rng.below(1 + at / 5)]

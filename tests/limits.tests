@@ -1,0 +1,106 @@
+// Tries traces whose times reach the limits of an Int, where the tick-by-tick model can't go.
+import critpath { Problem, Span, analyze }
+import random
+import ./model { crowded_trace, random_trace }
+
+const lowest = i128(Int.min_value())
+const highest = i128(Int.max_value())
+
+fn fits(number: i128) -> Bool { lowest <= number <= highest }
+
+// Changes the unit so that the trace is as long as an Int allows, and puts it against each limit
+// and across zero. The answers should change in just the same way.
+fn expect_same_when_stretched(spans: [Span]) {
+  small = analyze(spans)
+  times = spans.flat_map(span => [span.start, span.end])
+    + small.placements.flat_map(placed => [placed.corrected.start, placed.corrected.end])
+  first = times.min() else panic("there's no span")
+  length = (times.max() else panic("there's no span")) - first
+  scale = Int.max_value() / max(length, 1)
+  for base in [Int.min_value(), -scale * length / 2, Int.max_value() - scale * length] {
+    large = analyze(spans.map(span => Span {
+      ..span,
+      start: base + scale * (span.start - first),
+      end: base + scale * (span.end - first),
+    }))
+
+    expect large.timeline.map(segment => (segment.span, segment.during.start))
+      == small.timeline.map(
+        segment => (segment.span, base + scale * (segment.during.start - first))
+      )
+    expect large.shares == small.shares.map(time => scale * time)
+    expect large.ranking().map(share => share.span) == small.ranking().map(share => share.span)
+    expect large.corrections.map(entry => (entry.span, entry.shift))
+      == small.corrections.map(entry => (entry.span, scale * entry.shift))
+    expect large.clips.map(clip => (clip.span, clip.lost))
+      == small.clips.map(clip => (clip.span, scale * clip.lost))
+  }
+}
+
+test "a trace that's stretched to the limits of an Int gets the same answers" (seed: u64) {
+  var rng = random.new(seed)
+  expect_same_when_stretched(random_trace(edit rng))
+  expect_same_when_stretched(crowded_trace(edit rng))
+}
+
+// Returns a time that's at or beside a limit, zero, or halfway between them.
+fn edge_time(edit rng: random.Rng) -> Int {
+  Int((lowest / 2 * rng.between(-2, 2) + rng.between(-2, 2)).clamp(lowest, highest))
+}
+
+// Returns the shift of a child whose parent moved by `inherited`, in numbers that can't overflow.
+fn wide_shift(child: Span, parent: Span, inherited: i128) -> i128 {
+  from = inherited + parent.start
+  to = inherited + parent.end
+  is_too_long = child.is_awaited and i128(child.end) - child.start > to - from
+  plausible = [inherited, 0, from - child.start, to - child.end].filter(shift => {
+    from <= shift + child.start
+      and if is_too_long {
+        shift + child.start < to
+      } else {
+        not child.is_awaited or shift + child.end <= to
+      }
+  })
+
+  if plausible.has(inherited) { return inherited }
+  if plausible.has(0) { return 0 }
+  if is_too_long { return from - child.start }
+  plausible.min_by(shift => (shift - inherited).abs()) else panic("the child fits somewhere")
+}
+
+// Checks a chain of spans, each the parent of the next.
+fn expect_exact_range(chain: [Span]) {
+  var shifts = List<i128>()
+  for at, span in chain {
+    shift = if at == 0 { i128(0) } else { wide_shift(span, chain[at - 1], shifts[at - 1]) }
+    answers = [i128(span.end) - span.start, shift, shift + span.start, shift + span.end]
+    if not answers.all(fits) {
+      expect analyze(chain) fails problem and problem == Problem.out_of_range(span.id)
+      return
+    }
+
+    shifts.push(shift)
+  }
+
+  expect analyze(chain).placements.map(placed => i128(placed.shift)) == shifts
+}
+
+test "a trace at the limits of an Int is refused just when an answer wouldn't fit" (seed: u64) {
+  var rng = random.new(seed)
+  for _ in 0..50 {
+    var chain = List<Span>()
+    for at in 0..rng.between(1, 4) {
+      a = edge_time(edit rng)
+      b = edge_time(edit rng)
+      chain.push(Span {
+        id: "{at}",
+        parent: chain.last()?.id,
+        start: min(a, b),
+        end: max(a, b),
+        is_awaited: rng.chance(0.7),
+      })
+    }
+
+    expect_exact_range(chain)
+  }
+}
