@@ -20,6 +20,8 @@ pub fn Interval.clipped_to(self, bounds: Interval) -> Interval {
   claim bounds.contains(result)
   claim if bounds.contains(self) { result == self }
   claim every time: Int { result.has(time) == (@has(time) and bounds.has(time)) }
+  claim if @end <= bounds.start { result.end == bounds.start }
+  claim if @start >= bounds.end { result.start == bounds.end }
 
   Interval {
     start: @start.clamp(bounds.start, bounds.end),
