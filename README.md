@@ -140,4 +140,6 @@ Whenever it returns an analysis:
   at those limits are also compared with a model that uses wider numbers.
 - That calls made one after another keep their shares when their clocks are slightly out, on
   simulated requests.
-- That a million spans can be handled, whether they're deep, wide, skewed or overlapping.
+- That a million spans can be analyzed and ranked, whether they're deep, wide, skewed or
+  overlapping, and that a cycle that long is refused.
+- The wording of each `Problem`.

@@ -23,6 +23,10 @@ fn check(shape: Str, spans: [Span], segment_count: Int, correction_count: Int) {
   if analysis.timeline.size != segment_count or analysis.corrections.size != correction_count {
     fail WrongAnswer { shape }
   }
+
+  if analysis.ranking().size != analysis.shares.count(time => time > 0) {
+    fail WrongAnswer { shape }
+  }
 }
 
 // Each span is just inside the one before it, and the deepest is listed first.
@@ -63,10 +67,18 @@ fn check_crowded() {
   check("crowded", spans, 2 * step_count + 2, 0)
 }
 
+// Every span but the root is on one cycle, which has to be found without a climb from each of them.
+fn check_cycle() {
+  spans = List.filled_by(span_count, at => span(at, at % (span_count - 1) + 1, 0, 1))
+  _ = critpath.analyze(spans) catch :own_ancestor(_) { return }
+  fail WrongAnswer { shape: "cycle" }
+}
+
 fn main() {
   check_deep()
   check_skewed()
   check_wide()
   check_overlapping()
   check_crowded()
+  check_cycle()
 }
