@@ -138,12 +138,12 @@ pub fn place_all(spans: [Span], tree: Tree) -> List<Placement> fails Problem {
   for done, at in order {
     invariant is_well_placed(spans, tree, placements, tree.root)
     invariant every step in 0..done { is_well_placed(spans, tree, placements, order[step]) }
-    invariant placements[tree.root].shift == 0
     invariant every step in 0..done {
       placements[order[step]].shift == total_shift(spans, tree, order[step])
     }
 
     if tree.parents[at] is some(parent) {
+      // The parent has its right shift already, so an overflow here is really this span's.
       prove is_well_placed(spans, tree, placements, parent)
       prove placements[parent].shift == total_shift(spans, tree, parent)
       prove total_shift(spans, tree, at)

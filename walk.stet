@@ -128,6 +128,9 @@ pub fn find_timeline(spans: [Span], tree: Tree, placements: [Placement]) -> List
     invariant reaches_back(latest_first, whole.end, covered)
     invariant every segment in latest_first { is_fair(spans, tree, placements, segment) }
     invariant every segment in latest_first { hides_no_child(spans, tree, placements, segment) }
+
+    // What's been written follows the rule, and so will the rest. The last span to be blamed has
+    // either been walked to its start or is above `at`, so it can't be blamed again next.
     invariant every segment in latest_first { follows_rule(trace, segment) }
     invariant is_on_course(trace, at, cursor, covered)
     invariant is_merged(latest_first)
@@ -181,6 +184,8 @@ fn nearest_begun_before(spans: [Span], tree: Tree, placements: [Placement], from
   claim is_awaited_by_root(spans, tree, result)
   claim placements[result].clipped.contains(placements[from].clipped)
   claim result == tree.root or placements[result].clipped.start < placements[from].clipped.start
+
+  // Skipping the ancestors in between changes nobody's blame.
   claim every tick in placements[tree.root].clipped.start..placements[from].clipped.start {
     resumed(trace, result, trace.start(from), tick) == resumed(trace, from, trace.start(from), tick)
   }
@@ -188,10 +193,6 @@ fn nearest_begun_before(spans: [Span], tree: Tree, placements: [Placement], from
   var at = from
   while placements[at].clipped.start == placements[from].clipped.start
       and tree.parents[at] is some(parent) {
-    invariant every tick in placements[tree.root].clipped.start..placements[from].clipped.start {
-      resumed(trace, at, trace.start(from), tick) == resumed(trace, from, trace.start(from), tick)
-    }
-
     decreases tree.depths[at]
 
     at = parent
@@ -219,6 +220,8 @@ pub proof fn is_inside_root(spans: [Span], tree: Tree, placements: [Placement], 
   if tree.parents[at] is some(parent) { is_inside_root(spans, tree, placements, parent) }
 }
 
+// Says that they're ordered by parent and then by end, and that of those which end together, the
+// one that the rule prefers comes last.
 spec fn are_in_order(candidates: [Candidate]) -> Bool {
   every later in 0..candidates.size {
     every earlier in 0..later {
@@ -278,7 +281,7 @@ fn Candidate.ends_nearer(self, other: Candidate, time: Int) -> Bool {
 }
 
 // Of the children of `parent` that were over half done at `time`, returns the one that ended
-// nearest to it, on either side.
+// nearest to it, on either side. Of those that end together, it's the first to begin or be listed.
 fn child_to_follow(candidates: [Candidate], parent: Size, time: Int) -> Candidate? {
   proved require are_in_order(candidates)
   proved require every child in candidates { child.during.start < child.during.end }

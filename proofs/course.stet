@@ -33,8 +33,6 @@ proof fn follows_child(trace: Trace, candidates: [Candidate], chosen: Candidate,
   }
 
   claim trace.followed(chosen.parent, time) == some(Int(chosen.span))
-
-  prove trace.is_best(chosen.span, chosen.parent, time)
 }
 
 proof fn follows_none(trace: Trace, candidates: [Candidate], parent: Int, time: Int) {

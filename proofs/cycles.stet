@@ -24,7 +24,6 @@ proof fn long_climb_ends_on_cycle(
   claim is_own_ancestor(spans, top)
 
   path = climbed + [top]
-  prove is_upward(spans, path)
   if path.all_distinct(at => Int(at)) { pigeonhole_in_range(path, at => Int(at), 0, spans.size) }
   prove every later in 0..path.size {
     every earlier in 0..later {

@@ -23,10 +23,11 @@ proof fn hands_over(trace: Trace, at: Int, reached: Int, child: Int, next: Int) 
     } else if moment > trace.start(chosen) {
       hands_over(trace, chosen, trace.end(chosen), child, next)
     } else {
+      // The culprit is inside both `chosen` and `next`, so they're the same span. The walk then
+      // carries on from its start, where `child` is the best of its siblings.
       blames_within(trace, chosen, trace.end(chosen), moment)
       is_same_branch(trace, culprit, chosen, next)
       prove trace.is_best(child, at, moment)
-      prove trace.followed(at, moment) == some(child)
       blames_within(trace, child, trace.end(child), moment - 1)
     }
   }
