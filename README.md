@@ -110,14 +110,14 @@ For every list of spans, with times anywhere in an Int's range:
 Whenever it returns an analysis:
 
 - The timeline covers the root's duration exactly, with no gaps, overlaps or empty segments.
-- Each moment is blamed on the span that step 3 above gives, including its ties and cuts, and
-  neighboring segments have different spans. So the placements allow just one timeline.
+- Each moment is blamed on the span that step 3 above gives, with NOTES.md's rules for ties and for
+  children that take no time. Neighboring segments have different spans, so only one timeline fits.
 - Work that wasn't awaited never gets the blame, and nor does anything inside it.
 - A span is only blamed for time inside its clipped times, and never for the moment just before one
   of its awaited children finished, unless that child took no time.
-- If an awaited child runs into the next span on the path, its sibling, by under half its own
-  length, then the time just before that sibling began goes to the child or to something inside it,
-  unless another awaited sibling ended at least as near.
+- Say that a span's first moment is blamed on it or on something inside it, and an awaited sibling
+  runs into it by under half the sibling's length. Then the segment before goes to that sibling or
+  to something inside it, unless another awaited sibling ended at least as near.
 - An overlap doesn't hand a child's delay to its parent. If an awaited child that took any time was
   over half done by the end of one of its parent's segments, that segment only reaches back to the
   end of a child that ended at least as near.
@@ -133,9 +133,18 @@ Whenever it returns an analysis:
 - `ranking()` has each span that got any blame once, with its share and that share's fraction of the
   total. Larger shares come first, and equal ones are in the order of your list.
 
+The claims are on `analyze` and `ranking` in critpath.stet, and in proved.stet. Nothing in them is
+left to a check at run time.
+
+**Where the proofs stop.** They show that the package follows "How it decides", and not that those
+rules find the true culprit (see Limits). They take Stet's standard library as given, including its
+maps and sorts. They don't bound time or memory, so running out of memory isn't ruled out. A
+`fraction` is the floating-point quotient, so the fractions may not add up to exactly 1. If a trace
+has several faults, they don't say which is reported, except that a fault in its shape comes first.
+
 ## What's only tested
-- That the rules which the claims state are the ones meant. The whole analysis is compared with a
-  slow model that was written separately, on random, crowded and small traces.
+- That the claims state the rules as they're meant. The whole analysis is also compared with a slow
+  model, which shares nothing with the code or the claims, on random, crowded and small traces.
 - That stretching a trace to the limits of an Int stretches its answers in the same way. Refusals
   at those limits are also compared with a model that uses wider numbers.
 - That calls made one after another keep their shares when their clocks are slightly out, on
