@@ -29,13 +29,15 @@ fn main() {
 }
 ```
 ```text
-0..20 page
+0..5 page
+5..20 cache
 20..30 api
 30..80 query
 80..100 api
 query took 50
 api took 30
-page took 20
+cache took 15
+page took 5
 api moved -990
 mail lost 300
 ```
@@ -151,4 +153,4 @@ has several faults, they don't say which is reported, except that a fault in its
   simulated requests.
 - That a million spans can be analyzed and ranked, whether they're deep, wide, skewed or
   overlapping, and that a cycle that long is refused.
-- The wording of each `Problem`.
+- The wording of each `Problem`, and that the example at the top prints what's shown.
