@@ -156,6 +156,16 @@ test "the walk uses times that have been corrected and clipped" {
   expect path(abandoned) == "root 0..60, slow 60..100"
 }
 
+test "a skewed host's call that's a tick out on the root's clock keeps its place and its blame" {
+  fast = [root(0, 100), child("api", "root", 5000, 5080), child("read", "api", 25, 70)]
+  expect path(fast + [child("write", "api", 70, 101)])
+    == "root 0..20, api 20..25, read 25..69, write 69..100"
+
+  slow = [root(0, 100), child("api", "root", -5000, -4920), child("write", "api", 30, 75)]
+  expect path(slow + [child("read", "api", -1, 30)])
+    == "read 0..30, write 30..75, api 75..80, root 80..100"
+}
+
 test "a timeout, or siblings from one skewed host, misplace the blame as README.md warns" {
   expect path([root(0, 100), child("timed_out", "root", 60, 130)])
     == "root 0..30, timed_out 30..100"
