@@ -67,6 +67,23 @@ pub spec fn is_least_move(placed: Placement, parent: Placement) -> Bool {
     }
 }
 
+// Returns how far off a child's clock is said to be, from the nearer of the two that are known: its
+// parent's and the root's.
+pub spec fn clock_error(shift: Int, parent: Placement) -> Int {
+  min(max(shift - parent.shift, parent.shift - shift), max(shift, -shift))
+}
+
+// Says that a small error never causes a large move. No other place inside its parent would put an
+// awaited child nearer to a clock that's known.
+pub spec fn assumes_least_error(span: Span, placed: Placement, parent: Placement) -> Bool {
+  around = parent.corrected
+  every shift in around.start - span.start..=around.end - span.end {
+    if span.is_awaited {
+      clock_error(placed.shift, parent) <= clock_error(shift, parent)
+    }
+  }
+}
+
 // Says all that's promised of the span at `at`.
 pub spec fn is_well_placed(spans: [Span], tree: Tree, placements: [Placement], at: Int) -> Bool {
   spans.size == tree.parents.size == placements.size
@@ -76,6 +93,7 @@ pub spec fn is_well_placed(spans: [Span], tree: Tree, placements: [Placement], a
       placements[at].shift == shift_by_rule(spans[at], spans[parent], placements[parent].shift)
         and is_corrected(spans[at], placements[at], placements[parent])
         and is_least_move(placements[at], placements[parent])
+        and assumes_least_error(spans[at], placements[at], placements[parent])
         and placements[at].clipped
           == placements[at].corrected.clipped_to(placements[parent].clipped)
         and if agrees_with(spans[at], spans[parent]) {
