@@ -17,8 +17,7 @@ None.
 
 ## Other rules
 - The root's own `is_awaited` is ignored, since it has no parent to wait for it.
-- "Just far enough to be inside" is measured from where the child would be if it moved with its
-  parent, and not from its recorded times.
+- If the parent's clock and the root's put a child equally near its parent, it goes by the parent's.
 - Of children that finish together, the walk follows the one that began first, and then the one
   that's listed first.
 - A child that takes no time, once it's clipped, is passed over.

@@ -72,7 +72,7 @@ included.
 
    | The child | Is plausible if it | Or else moves |
    |-|-|-|
-   | Was awaited, and is short enough to fit | Is inside its parent | Just far enough to be inside |
+   | Was awaited, and is short enough to fit | Is inside its parent | Just far enough to be inside, from whichever of those two places is nearer |
    | Was awaited, and is longer than its parent | Begins during its parent | To its parent's start |
    | Wasn't awaited | Doesn't begin before its parent | To its parent's start |
 
@@ -127,6 +127,8 @@ Whenever it returns an analysis:
   awaited child that's short enough is inside it.
 - Each span moves by exactly the amount that the table above gives. One that's on neither its
   parent's clock nor the root's stops at its parent's edge, and goes no further in.
+- If an awaited child fits in its parent, no other place there would put it nearer to one of those
+  two clocks.
 - A child that was recorded inside its parent moves just as its parent does. If no child begins
   before its parent and no awaited one ends after it, nothing moves.
 - Each span is clipped to exactly the part that's inside its clipped parent. Every clip and every
@@ -150,7 +152,7 @@ has several faults, they don't say which is reported, except that a fault in its
 - That stretching a trace to the limits of an Int stretches its answers in the same way. Refusals
   at those limits are also compared with a model that uses wider numbers.
 - That calls made one after another keep their shares when their clocks are slightly out, on
-  simulated requests.
+  simulated requests, even if the host that makes them is seconds out.
 - That a million spans can be analyzed and ranked, whether they're deep, wide, skewed or
   overlapping, and that a cycle that long is refused.
 - The wording of each `Problem`, and that the example at the top prints what's shown.

@@ -49,22 +49,21 @@ pub spec fn shift_by_rule(child: Span, parent: Span, inherited: Int) -> Int {
     return if to_start <= 0 < too_late { 0 } else { to_start }
   }
 
-  if to_start <= inherited <= to_end { return inherited }
-  if to_start <= 0 <= to_end { 0 } else { max(to_start, min(inherited, to_end)) }
+  // These are how far the child would stick out on its parent's clock, and on the root's.
+  parent_miss = max(0, max(to_start - inherited, inherited - to_end))
+  root_miss = max(0, max(to_start, -to_end))
+  max(to_start, min(if root_miss < parent_miss { 0 } else { inherited }, to_end))
 }
 
-// Says that a child which is on neither its parent's clock nor the root's was moved no further than
-// it had to be. It's at the edge of its parent that it came in by, or at the start if it can't fit.
-pub spec fn is_least_move(placed: Placement, parent: Placement) -> Bool {
+// Says that a child which is on neither its parent's clock nor the root's stops at its parent's
+// edge. That's the start, unless it was awaited and fits.
+pub spec fn stops_at_edge(span: Span, placed: Placement, parent: Placement) -> Bool {
   child = placed.corrected
   around = parent.corrected
   placed.shift == parent.shift
     or placed.shift == 0
-    or if placed.shift > parent.shift or child.duration() > around.duration() {
-      child.start == around.start
-    } else {
-      child.end == around.end
-    }
+    or child.start == around.start
+    or (child.end == around.end and span.is_awaited and child.duration() <= around.duration())
 }
 
 // Returns how far off a child's clock is said to be, from the nearer of the two that are known: its
@@ -92,7 +91,7 @@ pub spec fn is_well_placed(spans: [Span], tree: Tree, placements: [Placement], a
     and if tree.parents[at] is some(parent) {
       placements[at].shift == shift_by_rule(spans[at], spans[parent], placements[parent].shift)
         and is_corrected(spans[at], placements[at], placements[parent])
-        and is_least_move(placements[at], placements[parent])
+        and stops_at_edge(spans[at], placements[at], placements[parent])
         and assumes_least_error(spans[at], placements[at], placements[parent])
         and placements[at].clipped
           == placements[at].corrected.clipped_to(placements[parent].clipped)
@@ -202,12 +201,15 @@ fn choose_shift(child: Interval, is_awaited: Bool, parent: Placement) -> Int? {
   // A host with a bad clock often calls hosts with good ones, whose times need no correction.
   if is_plausible(child, 0, is_awaited, around) { return 0 }
 
+  to_start = i128(around.start) - child.start
+  if not is_awaited or child.duration() > around.duration() { return Int.of(to_start) }
+
   // Otherwise it moves only as far as it has to, since nothing says how much further it really was.
-  if i128(child.start) + parent.shift < around.start or child.duration() > around.duration() {
-    around.start.checked_sub(child.start)
-  } else {
-    around.end.checked_sub(child.end)
-  }
+  // The two clocks may put it on opposite sides of its parent, so it goes by the one that's nearer.
+  to_end = i128(around.end) - child.end
+  by_parent = i128(parent.shift).clamp(to_start, to_end)
+  by_root = i128(0).clamp(to_start, to_end)
+  Int.of(if by_root.abs() < (by_parent - parent.shift).abs() { by_root } else { by_parent })
 }
 
 // Says whether a child could really have run when it would be after this shift.

@@ -48,11 +48,18 @@ test "a branch moves as one, and a second skewed clock inside it is corrected to
   expect placements[0].corrected == Interval { start: 65, end: 70 }
 }
 
-test "a child goes to the edge that it's nearer to once it has moved with its parent" {
-  // As it was recorded, the query is after where the api ends up. On the api's clock, it's before.
-  placements =
-    place([root(0, 100), child("api", "root", 1000, 1080), child("query", "api", 990, 995)])
-  expect placements[2].corrected == Interval { start: 20, end: 25 }
+// Returns where a child begins, if its parent is moved from 1000..1080 to 20..100.
+fn start_in_skewed_parent(start: Int, end: Int) -> Int {
+  spans = [root(0, 100), child("api", "root", 1000, 1080), child("call", "api", start, end)]
+  place(spans)[2].corrected.start
+}
+
+test "a child goes by the clock that puts it nearer to its parent, and by its parent's in a tie" {
+  // As it was recorded, each call is after where the api ends up. On the api's clock, it's before.
+  expect start_in_skewed_parent(990, 995) == 20
+  expect start_in_skewed_parent(550, 550) == 20
+  expect start_in_skewed_parent(549, 550) == 99
+  expect start_in_skewed_parent(96, 101) == 95
 }
 
 test "calls from a skewed host to one on the root's clock keep their times, and so their order" {

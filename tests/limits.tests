@@ -65,7 +65,10 @@ fn wide_shift(child: Span, parent: Span, inherited: i128) -> i128 {
   if plausible.has(inherited) { return inherited }
   if plausible.has(0) { return 0 }
   if is_too_long { return from - child.start }
-  plausible.min_by(shift => (shift - inherited).abs()) else panic("the child fits somewhere")
+  plausible.min_by(shift => {
+    from_parent = (shift - inherited).abs()
+    (min(from_parent, shift.abs()), from_parent)
+  }) else panic("the child fits somewhere")
 }
 
 // Checks a chain of spans, each the parent of the next.

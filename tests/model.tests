@@ -24,8 +24,11 @@ fn model_shift(spans: [Span], at: Int) -> Int {
     return from - span.start
   }
 
-  var shifts: List<Int> = [inherited, 0]
-  for distance in 1..2000 { shifts.extend([inherited - distance, inherited + distance]) }
+  var shifts = List<Int>()
+  for distance in 0..2000 {
+    shifts.extend([inherited - distance, inherited + distance, -distance, distance])
+  }
+
   shifts.first_where(shift => {
     from <= span.start + shift and (span.end + shift <= to or not span.is_awaited)
   }) else panic("the clocks aren't that far apart")
