@@ -166,6 +166,18 @@ test "a skewed host's call that's a tick out on the root's clock keeps its place
     == "read 0..30, write 30..75, api 75..80, root 80..100"
 }
 
+test "unawaited work that begins a tick before its skewed parent stays with it, and isn't clipped" {
+  skew = each(-5000, 5000)
+  analysis = analyze([
+    root(0, 100),
+    child("api", "root", skew, skew + 100),
+    background("mail", "api", skew - 1, skew + 30),
+  ])
+
+  expect analysis.placements[2].corrected == Interval { start: 0, end: 31 }
+  expect analysis.clips.is_empty()
+}
+
 test "a timeout, or siblings from one skewed host, misplace the blame as README.md warns" {
   expect path([root(0, 100), child("timed_out", "root", 60, 130)])
     == "root 0..30, timed_out 30..100"
