@@ -83,6 +83,18 @@ pub spec fn assumes_least_error(span: Span, placed: Placement, parent: Placement
   }
 }
 
+// Says that no child, awaited or not, is left beginning further from its parent than it was
+// recorded.
+pub spec fn stays_near(child: Span, parent: Span, placed: Placement, above: Placement) -> Bool {
+  distance(placed.corrected.start, above.corrected.start, above.corrected.end)
+    <= distance(child.start, parent.start, parent.end)
+}
+
+// Returns how far a time is outside the stretch from `start` to `end`.
+pub spec fn distance(time: Int, start: Int, end: Int) -> Int {
+  max(0, max(start - time, time - end))
+}
+
 // Says all that's promised of the span at `at`.
 pub spec fn is_well_placed(spans: [Span], tree: Tree, placements: [Placement], at: Int) -> Bool {
   spans.size == tree.parents.size == placements.size
@@ -93,6 +105,7 @@ pub spec fn is_well_placed(spans: [Span], tree: Tree, placements: [Placement], a
         and is_corrected(spans[at], placements[at], placements[parent])
         and stops_at_edge(spans[at], placements[at], placements[parent])
         and assumes_least_error(spans[at], placements[at], placements[parent])
+        and stays_near(spans[at], spans[parent], placements[at], placements[parent])
         and placements[at].clipped
           == placements[at].corrected.clipped_to(placements[parent].clipped)
         and if agrees_with(spans[at], spans[parent]) {
