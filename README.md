@@ -76,6 +76,9 @@ included.
    | Was awaited, and is longer than its parent | Begins during its parent | To its parent's start |
    | Wasn't awaited | Doesn't begin before its parent | To its parent's start |
 
+   Work that wasn't awaited is plausible however late it begins. So it only keeps its recorded times
+   if they put its start nearer to its parent than moving with its parent would.
+
 2. **Clip** each span to what's left of its parent.
 3. **Walk backward** from the root's end, on the corrected and clipped times. Let T be the moment
    that the walk has reached within a span.
@@ -125,10 +128,11 @@ Whenever it returns an analysis:
   end of a child that ended at least as near.
 - A correction never changes a span's duration. Afterward no child begins before its parent, and an
   awaited child that's short enough is inside it.
-- Each span moves by exactly the amount that the table above gives. One that's on neither its
+- Each span moves by exactly the amount that step 1 above gives. One that's on neither its
   parent's clock nor the root's stops at its parent's edge, and goes no further in.
 - If an awaited child fits in its parent, no other place there would put it nearer to one of those
   two clocks.
+- A correction never leaves a child beginning further outside its parent than it was recorded.
 - A child that was recorded inside its parent moves just as its parent does. If no child begins
   before its parent and no awaited one ends after it, nothing moves.
 - Each span is clipped to exactly the part that's inside its clipped parent. Every clip and every

@@ -32,14 +32,17 @@ pub spec fn agrees_with(child: Span, parent: Span) -> Bool {
   parent.start <= child.start and (child.end <= parent.end or not child.is_awaited)
 }
 
-// Returns the shift that README.md's table gives a child whose parent has moved by `inherited`. It
+// Returns the shift that README.md's step 1 gives a child whose parent has moved by `inherited`. It
 // may not fit in an Int.
 pub spec fn shift_by_rule(child: Span, parent: Span, inherited: Int) -> Int {
   // These are the shifts that would line the child's start, or its end, up with the parent's.
   to_start = parent.start + inherited - child.start
   to_end = parent.end + inherited - child.end
   if not child.is_awaited {
-    return if to_start <= inherited { inherited } else { max(to_start, 0) }
+    if to_start <= inherited { return inherited }
+    early_by = to_start - inherited
+    late_by = child.start - (parent.end + inherited)
+    return if to_start <= 0 and late_by < early_by { 0 } else { to_start }
   }
 
   if to_end < to_start {
@@ -211,10 +214,14 @@ fn choose_shift(child: Interval, is_awaited: Bool, parent: Placement) -> Int? {
   // A child is taken to be on its parent's clock, so that a branch moves as one.
   if is_plausible(child, parent.shift, is_awaited, around) { return parent.shift }
 
-  // A host with a bad clock often calls hosts with good ones, whose times need no correction.
-  if is_plausible(child, 0, is_awaited, around) { return 0 }
-
+  // A host with a bad clock often calls hosts with good ones, whose times need no correction. Work
+  // that wasn't awaited is plausible however late it is, so it also has to begin nearer that way.
   to_start = i128(around.start) - child.start
+  if is_plausible(child, 0, is_awaited, around)
+      and (is_awaited or i128(child.start) - around.end < to_start - parent.shift) {
+    return 0
+  }
+
   if not is_awaited or child.duration() > around.duration() { return Int.of(to_start) }
 
   // Otherwise it moves only as far as it has to, since nothing says how much further it really was.

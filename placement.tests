@@ -49,9 +49,9 @@ test "a branch moves as one, and a second skewed clock inside it is corrected to
 }
 
 // Returns where a child begins, if its parent is moved from 1000..1080 to 20..100.
-fn start_in_skewed_parent(start: Int, end: Int) -> Int {
-  spans = [root(0, 100), child("api", "root", 1000, 1080), child("call", "api", start, end)]
-  place(spans)[2].corrected.start
+fn start_in_skewed_parent(start: Int, end: Int, is_awaited: Bool = true) -> Int {
+  call = Span { id: "call", parent: "api", start, end, is_awaited }
+  place([root(0, 100), child("api", "root", 1000, 1080), call])[2].corrected.start
 }
 
 test "a child goes by the clock that puts it nearer to its parent, and by its parent's in a tie" {
@@ -60,6 +60,12 @@ test "a child goes by the clock that puts it nearer to its parent, and by its pa
   expect start_in_skewed_parent(550, 550) == 20
   expect start_in_skewed_parent(549, 550) == 99
   expect start_in_skewed_parent(96, 101) == 95
+}
+
+test "work that wasn't awaited keeps its recorded times only if they put its start nearer" {
+  expect start_in_skewed_parent(50, 600, is_awaited: false) == 50
+  expect start_in_skewed_parent(549, 600, is_awaited: false) == 549
+  expect start_in_skewed_parent(550, 600, is_awaited: false) == 20
 }
 
 test "calls from a skewed host to one on the root's clock keep their times, and so their order" {

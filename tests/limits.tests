@@ -63,8 +63,9 @@ fn wide_shift(child: Span, parent: Span, inherited: i128) -> i128 {
   })
 
   if plausible.has(inherited) { return inherited }
-  if plausible.has(0) { return 0 }
-  if is_too_long { return from - child.start }
+  is_too_late = not child.is_awaited and child.start - to >= from - (inherited + child.start)
+  if plausible.has(0) and not is_too_late { return 0 }
+  if is_too_long or not child.is_awaited { return from - child.start }
   plausible.min_by(shift => {
     from_parent = (shift - inherited).abs()
     (min(from_parent, shift.abs()), from_parent)

@@ -24,14 +24,25 @@ fn model_shift(spans: [Span], at: Int) -> Int {
     return from - span.start
   }
 
+  if not span.is_awaited {
+    if from <= span.start + inherited { return inherited }
+
+    // Allow for more and more error, until one of the two clocks has it begin during its parent.
+    for distance in 0..2000 {
+      if span.start + inherited + distance == from { break }
+      if from <= span.start <= to + distance { return 0 }
+    }
+
+    return from - span.start
+  }
+
   var shifts = List<Int>()
   for distance in 0..2000 {
     shifts.extend([inherited - distance, inherited + distance, -distance, distance])
   }
 
-  shifts.first_where(shift => {
-    from <= span.start + shift and (span.end + shift <= to or not span.is_awaited)
-  }) else panic("the clocks aren't that far apart")
+  shifts.first_where(shift => from <= span.start + shift and span.end + shift <= to)
+    else panic("the clocks aren't that far apart")
 }
 
 // Returns the ticks in which a span and all of its ancestors were running.
