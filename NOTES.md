@@ -1,7 +1,20 @@
 # Notes
 
 ## Open questions
-None.
+SPEC.md doesn't settle these, and the times alone fit either answer. Each says what happens today.
+
+- **Is a child that's barely longer than its parent skewed, or did it time out?** It timed out, if
+  it begins during its parent. In a root of 0..100, a child at 90..190 is moved and gets all of the
+  blame, but one at 90..191 stays and gets a tenth. Moving both would blame a real timeout for time
+  before it began.
+- **Which clock is a child on, if it just misses on its parent's and fits on the root's?** The
+  root's. If a parent at 500..1500 is moved to 0..1000, its child at 500..900 moves with it, but one
+  at 499..900 stays, where a sibling can hide it. Preferring the parent's clock would take a limit
+  on how large a miss can be.
+- **Which clock is unawaited work on, if its parent's is slow?** Its parent's, unless it would then
+  begin before its parent. So work that was really on the root's clock can be moved long past the
+  end, and reported as wholly clipped. No blame changes. Going by the nearer clock would instead
+  move some work that really did begin late, in a branch whose clocks agree.
 
 ## Rules that must always hold
 1. The timeline covers the root's duration exactly, with no gaps or overlaps.

@@ -95,13 +95,19 @@ Times can't prove who waited for whom. A child that really ran alongside the nex
 if it was over half done, and skew of half a child's length or more can still hide it.
 
 Skew is inferred from the times alone, so a correction is a best guess. If `corrections` names a
-span on the path, its duration is right but its position may not be. Two cases can misplace the
-blame, though every shift is reported:
+span on the path, its duration is right but its position may not be. Every shift is reported, but
+skew that leaves a child somewhere plausible isn't noticed. These cases can misplace the blame:
 
 - **Timeouts.** An awaited child that really outlived its parent looks skewed. If it's short enough
   to fit, it's moved inside, and can take the blame for time before it really began.
 - **Siblings from one skewed host.** Those that land outside their parent are each moved to its
-  edge, and not as a group. They overlap there, so one can hide the others.
+  edge, and not as a group. They overlap there, so one can hide the others. Even a single skewed
+  child can overlap a sibling in this way.
+- **A skewed child that's longer than its parent,** even by a tick, looks like a timeout if it
+  begins during its parent. It's clipped where it is, and its parent is blamed for the time before.
+- **A child that fits on the wrong clock.** One that sticks out of a skewed parent, even by a tick,
+  keeps its recorded times if those happen to be plausible. It's then left behind by its siblings,
+  which can hide it.
 
 ## What's proved
 For every list of spans, with times anywhere in an Int's range:
@@ -159,4 +165,5 @@ has several faults, they don't say which is reported, except that a fault in its
   simulated requests, even if the host that makes them is seconds out.
 - That a million spans can be analyzed and ranked, whether they're deep, wide, skewed or
   overlapping, and that a cycle that long is refused.
+- `Interval`'s `has` and `contains`, which some of the claims are worded with.
 - The wording of each `Problem`, and that the example at the top prints what's shown.

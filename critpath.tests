@@ -185,6 +185,23 @@ test "a timeout, or siblings from one skewed host, misplace the blame as README.
     == "root 0..50, b 50..100"
 }
 
+test "a skewed child can be hidden by a sibling whose clock is right, as README.md warns" {
+  expect path([root(0, 100), child("a", "root", 0, 60), child("b", "root", -940, -900)])
+    == "a 0..60, root 60..100"
+}
+
+test "where the times fit two stories, the one that NOTES.md gives is chosen" {
+  expect path([root(0, 100), child("a", "root", 90, 190)]) == "a 0..100"
+  expect path([root(0, 100), child("a", "root", 90, 191)]) == "root 0..90, a 90..100"
+
+  fast = [root(0, 1000), child("api", "root", 500, 1500), child("b", "api", 900, 1500)]
+  expect path(fast + [child("a", "api", 500, 900)]) == "a 0..400, b 400..1000"
+  expect path(fast + [child("a", "api", 499, 900)]) == "api 0..400, b 400..1000"
+
+  slow = [root(0, 100), child("api", "root", -5000, -4920), background("mail", "api", 50, 70)]
+  expect analyze(slow).clips == [Clip { span: 2, lost: 20 }]
+}
+
 test "a share adds up a span's segments, and the ranking leaves out those with none" {
   analysis = analyze([
     child("query", "api", 30, 80),
