@@ -105,9 +105,15 @@ skew that leaves a child somewhere plausible isn't noticed. These cases can misp
   child can overlap a sibling in this way.
 - **A skewed child that's longer than its parent,** even by a tick, looks like a timeout if it
   begins during its parent. It's clipped where it is, and its parent is blamed for the time before.
+  In a root of 0..100, a child at 90..190 gets all of the blame, but one at 90..191 gets a tenth.
 - **A child that fits on the wrong clock.** One that sticks out of a skewed parent, even by a tick,
   keeps its recorded times if those happen to be plausible. It's then left behind by its siblings,
-  which can hide it.
+  which can hide it. If a parent at 500..1500 is moved to 0..1000, its child at 500..900 moves with
+  it, but one at 499..900 stays.
+
+Unawaited work under a parent whose clock is slow moves with that parent, unless it would then begin
+before it. So work that was really on the root's clock can be moved long past the end, and reported
+as wholly clipped. No blame changes.
 
 ## What's proved
 For every list of spans, with times anywhere in an Int's range:

@@ -190,7 +190,7 @@ test "a skewed child can be hidden by a sibling whose clock is right, as README.
     == "a 0..60, root 60..100"
 }
 
-test "where the times fit two stories, the one that NOTES.md gives is chosen" {
+test "where the times fit two stories, the one that README.md gives is chosen" {
   expect path([root(0, 100), child("a", "root", 90, 190)]) == "a 0..100"
   expect path([root(0, 100), child("a", "root", 90, 191)]) == "root 0..90, a 90..100"
 
