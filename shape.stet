@@ -45,6 +45,6 @@ pub spec fn has_bad_shape(spans: [Span], problem: Problem) -> Bool {
       span.id == id and span.parent is not none and parent_of(spans, at) is none
     }
     :own_ancestor(id) => any at, span in spans { span.id == id and is_own_ancestor(spans, at) }
-    :ends_before_start(_) | :out_of_range(_) => false
+    :ends_before_start(_) | :out_of_range(_) | :too_many_clocks(_) => false
   }
 }

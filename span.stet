@@ -9,7 +9,13 @@ pub data Span {
   end: Int,
   // False if the parent carried on without waiting for this span to finish.
   is_awaited: Bool = true,
+  // The clock that recorded its times, such as a host's name. Names are compared exactly. Once any
+  // span names one, a span that doesn't is on its parent's.
+  clock: Text? = none,
 }
+
+// The most clocks that one trace may name.
+pub const max_clocks = 1000
 
 // Why a trace was refused. A case that holds text names the span at fault, by its id.
 pub type Problem =
@@ -20,6 +26,7 @@ pub type Problem =
   | own_ancestor(Text)
   | ends_before_start(Text)
   | out_of_range(Text)
+  | too_many_clocks(Text)
 
 Problem is Shown {
   fn text(self) -> Text {
@@ -31,6 +38,7 @@ Problem is Shown {
       :own_ancestor(id) => "span {id} is its own ancestor"
       :ends_before_start(id) => "span {id} ends before it starts"
       :out_of_range(id) => "span {id} has a duration, shift or corrected time that exceeds 64 bits"
+      :too_many_clocks(id) => "span {id} names a new clock, but the trace already has {max_clocks}"
     }
   }
 }

@@ -7,4 +7,6 @@ test "each problem's message says what's wrong, and names the span" {
   expect Problem.ends_before_start("a").text() == "span a ends before it starts"
   expect Problem.out_of_range("a").text()
     == "span a has a duration, shift or corrected time that exceeds 64 bits"
+  expect Problem.too_many_clocks("a").text()
+    == "span a names a new clock, but the trace already has 1000"
 }
