@@ -13,7 +13,7 @@ test "clocks are numbered by first mention, and a span that names none is on its
     span("render", "page", none),
   ])
 
-  expect clocks.names == ["db", "web"]
+  expect clocks.named == [Mention { name: "db", span: 1 }, Mention { name: "web", span: 2 }]
   expect clocks.numbers == [0, 0, 1, 1, 1]
 }
 
@@ -27,13 +27,13 @@ test "a root that names no clock has one of its own, and names are compared exac
     span("e", "page", none),
   ])
 
-  expect clocks.names == ["", "db", "DB", "db "]
+  expect clocks.named.map(first => first.name) == ["", "db", "DB", "db "]
   expect clocks.numbers == [4, 0, 1, 2, 3, 4]
 }
 
 test "only named clocks count toward the limit, and each counts once" {
   spans = [span("page", none, none)] + List.filled_by(2000, n => span("{n}", "page", "{n / 2}"))
-  expect clocks_of(spans).names.size == 1000
+  expect clocks_of(spans).named.size == 1000
 
   more = [span("a", "page", "new"), span("b", "page", "newer"), span("c", "page", "new")]
   expect clocks_of(spans + more) fails :too_many_clocks("a")

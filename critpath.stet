@@ -5,6 +5,8 @@ pub module
 must not panic
 
 import ./blame { Trace }
+import ./clocks { Clocks }
+import ./crossings
 import ./interval
 import ./placement
 import ./report
@@ -22,6 +24,7 @@ pub type Segment = walk.Segment
 pub type Share = shares.Share
 pub type Correction = report.Correction
 pub type Clip = report.Clip
+pub type ClockShift = report.ClockShift
 
 // Everything here refers to a span by its position in the list that was passed to `analyze`.
 pub data Analysis {
@@ -35,6 +38,8 @@ pub data Analysis {
   clips: List<Clip>,
   // Where each span ended up, once it was corrected and clipped.
   placements: List<Placement>,
+  // Each named clock with its shift, even if that's 0, in order of first mention.
+  clocks: List<ClockShift> = [],
 }
 
 // Finds the critical path through one tree of spans, which may be listed in any order.
@@ -108,12 +113,19 @@ pub fn analyze(spans: [Span]) -> Analysis fails Problem {
   claim if succeeds { report.lists_clips(result.placements, result.clips) }
 
   tree = Tree(spans)
-  placements = placement.place_all(spans, tree)
+  on_clocks = Clocks(spans, tree)
+  placements = if on_clocks.named.is_empty() {
+    placement.place_all(spans, tree)
+  } else {
+    crossings.place_by_clock(spans, tree, on_clocks)
+  }
+
   timeline = walk.find_timeline(spans, tree, placements)
   Analysis {
     shares: shares.add_up(timeline, spans.size, proof_only(placements[tree.root].clipped)),
     corrections: report.find_corrections(tree, placements),
     clips: report.find_clips(placements),
+    clocks: report.find_clock_shifts(on_clocks, placements),
     timeline,
     placements,
   }

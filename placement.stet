@@ -154,7 +154,7 @@ pub spec fn has_bad_times(spans: [Span], tree: Tree, problem: Problem) -> Bool {
   }
 }
 
-// Returns a placement for each span, in the same order.
+// Returns a placement for each span, in the same order. It's for a trace that names no clock.
 pub fn place_all(spans: [Span], tree: Tree) -> List<Placement> fails Problem {
   proved require tree.parents.size == spans.size
   claim if succeeds { result.size == spans.size }
@@ -188,13 +188,13 @@ pub fn place_all(spans: [Span], tree: Tree) -> List<Placement> fails Problem {
   placements
 }
 
-fn recorded_interval(span: Span) -> Interval fails Problem {
+pub fn recorded_interval(span: Span) -> Interval fails Problem {
   if span.end < span.start { fail Problem.ends_before_start(span.id) }
   if span.end.checked_sub(span.start) is none { fail Problem.out_of_range(span.id) }
   Interval { start: span.start, end: span.end }
 }
 
-fn place_root(span: Span) -> Placement fails Problem {
+pub fn place_root(span: Span) -> Placement fails Problem {
   recorded = recorded_interval(span)
   Placement { shift: 0, corrected: recorded, clipped: recorded }
 }
@@ -233,7 +233,7 @@ fn choose_shift(child: Interval, is_awaited: Bool, parent: Placement) -> Int? {
 }
 
 // Says whether a child could really have run when it would be after this shift.
-fn is_plausible(child: Interval, shift: Int, is_awaited: Bool, parent: Interval) -> Bool {
+pub fn is_plausible(child: Interval, shift: Int, is_awaited: Bool, parent: Interval) -> Bool {
   start = i128(child.start) + shift
   if start < parent.start { return false }
   if not is_awaited { return true }

@@ -1,4 +1,5 @@
 // Lists what was done to the recorded times.
+import ./clocks { Clocks }
 import ./placement { Placement }
 import ./tree { Tree }
 
@@ -8,6 +9,9 @@ pub data Correction { span: Size, shift: Int }
 
 // A span that still stuck out of an ancestor, and how much of its duration was cut off.
 pub data Clip { span: Size, lost: Int }
+
+// A named clock, and what was added to the recorded times of every span that's on it.
+pub data ClockShift { name: Text, shift: Int }
 
 // Says that a span didn't move by the same amount as its parent.
 pub spec fn was_corrected(tree: Tree, placements: [Placement], at: Int) -> Bool {
@@ -70,4 +74,8 @@ pub fn find_clips(placements: [Placement]) -> List<Clip> {
   }
 
   clips
+}
+
+pub fn find_clock_shifts(clocks: Clocks, placements: [Placement]) -> List<ClockShift> {
+  clocks.named.map(first => ClockShift { name: first.name, shift: placements[first.span].shift })
 }
