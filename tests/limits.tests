@@ -1,7 +1,8 @@
 // Tries traces whose times reach the limits of an Int, where the tick-by-tick model can't go.
 import critpath { Problem, Span, analyze }
 import random
-import ./model { crowded_trace, random_trace }
+import ./clock_model { shifts_by_clock }
+import ./model { crowded_trace, on_clocks, random_trace }
 
 const lowest = i128(Int.min_value())
 const highest = i128(Int.max_value())
@@ -32,6 +33,8 @@ fn expect_same_when_stretched(spans: [Span]) {
     expect large.ranking().map(share => share.span) == small.ranking().map(share => share.span)
     expect large.corrections.map(entry => (entry.span, entry.shift))
       == small.corrections.map(entry => (entry.span, scale * entry.shift))
+    expect large.clocks.map(clock => (clock.name, clock.shift))
+      == small.clocks.map(clock => (clock.name, scale * clock.shift))
     expect large.clips.map(clip => (clip.span, clip.lost))
       == small.clips.map(clip => (clip.span, scale * clip.lost))
   }
@@ -41,6 +44,13 @@ test "a trace that's stretched to the limits of an Int gets the same answers" (s
   var rng = random.new(seed)
   expect_same_when_stretched(random_trace(edit rng))
   expect_same_when_stretched(crowded_trace(edit rng))
+}
+
+test "a trace on named clocks gets the same answers when it's stretched too" (seed: u64) {
+  var rng = random.new(seed)
+  for spans in [random_trace(edit rng), crowded_trace(edit rng)] {
+    expect_same_when_stretched(on_clocks(edit rng, spans))
+  }
 }
 
 // Returns a time that's at or beside a limit, zero, or halfway between them.
@@ -106,5 +116,43 @@ test "a trace at the limits of an Int is refused just when an answer wouldn't fi
     }
 
     expect_exact_range(chain)
+  }
+}
+
+// Checks a trace that names a clock.
+fn expect_exact_range_by_clock(spans: [Span]) {
+  shifts = shifts_by_clock(spans)
+  var problems = List<Problem>()
+  for at, span in spans {
+    shift = shifts[at]
+    answers = [i128(span.end) - span.start, shift, shift + span.start, shift + span.end]
+    if not answers.all(fits) { problems.push(:out_of_range(span.id)) }
+  }
+
+  if problems.is_empty() {
+    expect analyze(spans).placements.map(placed => i128(placed.shift)) == shifts
+  } else {
+    expect analyze(spans) fails problem and problems.has(problem)
+  }
+}
+
+test "named clocks are out of range just when a final answer wouldn't fit" (seed: u64) {
+  var rng = random.new(seed)
+  for _ in 0..5 {
+    var spans = List<Span>()
+    for at in 0..rng.between(2, 5) {
+      start = edge_time(edit rng)
+      length = [0, 2, highest / 2, highest][rng.below(4)]
+      spans.push(Span {
+        id: "{at}",
+        parent: if at == 0 { none } else { "{rng.below(at)}" },
+        start,
+        end: Int(min(start + length, highest)),
+        is_awaited: rng.chance(0.7),
+        clock: if at == 1 or rng.chance(0.8) { "{rng.below(3)}" } else { none },
+      })
+    }
+
+    expect_exact_range_by_clock(spans)
   }
 }

@@ -2,6 +2,7 @@
 // was to blame. It calls none of the package's code.
 import critpath { Problem, Span, analyze }
 import random
+import ./clock_model { shifts_by_clock }
 
 fn position_of(spans: [Span], id: Str) -> Int {
   spans.find_where(span => span.id == id) else panic("no span has this id")
@@ -84,7 +85,12 @@ fn model_blame(spans: [Span], ticks: [List<Int>], at: Int) -> List<Int> {
 
 fn expect_agreement(spans: [Span]) {
   root = spans.find_where(span => span.parent is none) else panic("there's no root")
-  shifts = List.filled_by(spans.size, at => model_shift(spans, at))
+  shifts = if spans.any(span => span.clock is not none) {
+    shifts_by_clock(spans).map(shift => Int(shift))
+  } else {
+    List.filled_by(spans.size, at => model_shift(spans, at))
+  }
+
   ticks = List.filled_by(spans.size, at => model_ticks(spans, shifts, at))
   blame = model_blame(spans, ticks, root)
 
@@ -106,8 +112,9 @@ fn expect_agreement(spans: [Span]) {
   expect analysis.ranking().map(share => (Int(share.span), Int(share.time), share.fraction))
     == ranking
 
-  var corrections = List<(Int, Int)>(), losses = List<(Int, Int)>()
+  var corrections = List<(Int, Int)>(), losses = List<(Int, Int)>(), clocks = List<(Text, Int)>()
   for at, span in spans {
+    if span.clock is some(name) { clocks.push_unique((name, shifts[at])) }
     if parent_of(spans, at) is some(above) and shifts[at] != shifts[above] {
       corrections.push((at, shifts[at]))
     }
@@ -116,6 +123,7 @@ fn expect_agreement(spans: [Span]) {
     if lost > 0 { losses.push((at, lost)) }
   }
 
+  expect analysis.clocks.map(clock => (clock.name, clock.shift)) == clocks
   expect analysis.corrections.map(entry => (Int(entry.span), entry.shift)) == corrections
   expect analysis.clips.filter(clip => clip.lost > 0).map(clip => (Int(clip.span), clip.lost))
     == losses
@@ -167,6 +175,28 @@ pub fn crowded_trace(edit rng: random.Rng) -> List<Span> {
 test "crowded traces agree with the model" (seed: u64) {
   var rng = random.new(seed)
   for _ in 0..5 { expect_agreement(crowded_trace(edit rng)) }
+}
+
+// Records a trace on a few clocks, some of which are out. Not every span says which it's on.
+pub fn on_clocks(edit rng: random.Rng, spans: [Span]) -> List<Span> {
+  max_skew = [0, 2, 60][rng.below(3)]
+  skews = List.filled_by(rng.between(1, 6), _ => rng.between(-max_skew, max_skew))
+  spans.map(span => {
+    host = rng.below(skews.size)
+    Span {
+      ..span,
+      start: span.start + skews[host],
+      end: span.end + skews[host],
+      clock: if rng.chance(0.8) { "host {host}" } else { none },
+    }
+  })
+}
+
+test "traces that name their clocks agree with the model" (seed: u64) {
+  var rng = random.new(seed)
+  for spans in [random_trace(edit rng), crowded_trace(edit rng)] {
+    expect_agreement(on_clocks(edit rng, spans))
+  }
 }
 
 test "every small trace agrees with the model" {
