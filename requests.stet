@@ -1,64 +1,72 @@
 // Chooses a shift for each clock, given requests about the differences between those shifts.
 
 // Asks that the shift of clock `to`, less that of clock `from`, be at least `gap`.
-pub data Request { from: Size, to: Size, gap: Gap }
+pub data Request { from: Size, to: Size, gap: i128 }
 
-// This stands for "no limit". A request is for under 2^64, so those among a thousand clocks can't
-// force a gap of even 2^85.
-pub const widest = i128(1) << 120
+// What has been granted so far, and some shifts that respect it all. A request that those already
+// meet needs no search.
+type Solver {
+  // `gaps[from][to]` is the least that `to`'s shift may exceed `from`'s by.
+  gaps: List<Map<Size, i128>>,
+  // These only ever rise, and only their differences matter.
+  shifts: List<i128>,
+}
 
-pub type Gap = i128 where -widest <= it <= widest
-
-// `least[from][to]` is the least that `to`'s shift can exceed `from`'s by, given the requests that
-// have been granted. It takes in every chain of them, so one look says whether another can be met.
-type Gaps { least: List<List<Gap>> }
+// How much later a clock has to move.
+data Push { clock: Size, amount: i128 }
 
 // Meets each request as far as those before it allow. Of the shifts that are left, returns those
 // that move no clock later than it must go, and then no clock earlier. The root's is 0.
-pub fn choose_shifts(requests: [Request], clock_count: Size, root: Size) -> List<i128> {
-  var gaps = Gaps(clock_count)
-  for request in requests {
-    most = -gaps.least[request.to][request.from]
-    gaps.grant(Request { ..request, gap: min(request.gap, most) })
-  }
+pub fn choose_shifts(take requests: List<Request>, clock_count: Size, root: Size) -> List<i128> {
+  for clock in 0..clock_count { requests.push(Request { from: clock, to: root, gap: 0 }) }
+  for clock in 0..clock_count { requests.push(Request { from: root, to: clock, gap: 0 }) }
 
-  gaps.nearest_shifts(root)
+  var solver = Solver { gaps: List.filled(clock_count, Map()), shifts: List.filled(clock_count, 0) }
+  for request in requests { solver.grant(request) }
+  solver.shifts.map(shift => shift - solver.shifts[root])
 }
 
-fn Gaps.new(clock_count: Size) -> Gaps {
-  Gaps {
-    least: List.filled_by(
-      clock_count,
-      from => List<Gap>.filled_by(clock_count, to => if from == to { 0 } else { -widest }),
-    ),
+// Grants as much of a request as can be met.
+fn Solver.grant(edit self, request: Request) {
+  Request { from, to, gap } = request
+  wanted = if @gaps[to].get(from) is some(back) { min(gap, -back) } else { gap }
+  if @shifts[to] - @shifts[from] < wanted {
+    @widen(from, to, wanted)
+
+    // After a conflict the two clocks are tied, which is noted so that the next needs no search.
+    if @shifts[to] - @shifts[from] < wanted { @keep(to, from, @shifts[from] - @shifts[to]) }
   }
+
+  @keep(from, to, min(gap, @shifts[to] - @shifts[from]))
 }
 
-// Raises the gap between each two clocks that have a better chain through this request.
-fn Gaps.grant(edit self, request: Request) {
-  if request.gap <= @least[request.from][request.to] { return }
+fn Solver.keep(edit self, from: Size, to: Size, gap: i128) {
+  @gaps[from][to] = max(gap, @gaps[from].get(to) else gap)
+}
 
-  // A gap can only rise if the one to the same clock from `request.from` does, and so does the one
-  // from the same clock to `request.to`. That leaves at most a quarter of the table.
-  var onward = List<(Size, i128)>()
-  for to, gap in @least[request.to] {
-    if request.gap + gap > @least[request.from][to] { onward.push((to, request.gap + gap)) }
-  }
-
-  for edit row in @least {
-    lead = row[request.from]
-    if lead + request.gap > row[request.to] {
-      for (to, gap) in onward { row[to] = max(i128(row[to]), lead + gap) }
+// Moves `to` later, with the clocks that it pushes, until it's `gap` after `from` or pushes that
+// too.
+fn Solver.widen(edit self, from: Size, to: Size, gap: i128) {
+  // This is Dijkstra's search. A push only gets weaker as it's passed on, so the strongest is
+  // final.
+  var pushes = List<i128>.filled(@shifts.size, 0), is_final = List.filled(@shifts.size, false)
+  var queue = Heap<Push>()
+  pushes[to] = @shifts[from] + gap - @shifts[to]
+  queue.push(Push { clock: to, amount: pushes[to] }, is_stronger)
+  while queue.pop(is_stronger) is some(push) and push.amount > pushes[from] {
+    if is_final[push.clock] { continue }
+    is_final[push.clock] = true
+    for next, least in @gaps[push.clock] {
+      amount = @shifts[push.clock] + push.amount + least - @shifts[next]
+      if amount > pushes[next] {
+        pushes[next] = amount
+        queue.push(Push { clock: next, amount }, is_stronger)
+      }
     }
   }
+
+  // Whatever part of the push came back around to `from` gains nothing.
+  for clock, amount in pushes { @shifts[clock] += max(0, amount - pushes[from]) }
 }
 
-fn Gaps.nearest_shifts(self, root: Size) -> List<i128> {
-  // No clock goes later than this, and each then goes as late as the others let it.
-  latest = @least[root].map(gap => max(i128(gap), 0))
-  @least.map(row => {
-    var shift = widest
-    for to, gap in row { shift = min(shift, latest[to] - gap) }
-    shift
-  })
-}
+fn is_stronger(a: Push, b: Push) -> Bool { a.amount > b.amount }

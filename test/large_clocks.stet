@@ -1,0 +1,99 @@
+// Analyzes a million spans on 100 clocks, and 10,000 on 1,000, in the shapes that make the most
+// work of choosing the shifts.
+import critpath { Analysis, Span }
+import random
+
+const time_limit = 20s
+const long = 1_000_000_000_000
+
+data WrongAnswer { shape: Text }
+data TooSlow { shape: Text }
+
+fn span(at: Int, parent: Int, clock: Int, start: Int, end: Int) -> Span {
+  Span { id: "{at}", parent: if at == 0 { none } else { "{parent}" }, start, end, clock: "{clock}" }
+}
+
+fn check(shape: Str, spans: [Span], is_right: fn(Analysis) -> Bool) {
+  began = Clock.monotonic()
+  analysis = critpath.analyze(spans)
+  took = Clock.monotonic() - began
+  Console.print("{shape}, {spans.size} spans on {analysis.clocks.size} clocks: {took.ms()} ms")
+  if took > time_limit { fail TooSlow { shape } }
+
+  shifts = Map.of(analysis.clocks, clock => (clock.name, clock.shift))
+  for at, placed in analysis.placements {
+    if shifts.get(spans[at].clock else "") != placed.shift { fail WrongAnswer { shape } }
+  }
+
+  if not is_right(analysis) { fail WrongAnswer { shape } }
+}
+
+// Returns a span for each clock, all children of the first, which leave their clocks very free.
+fn one_each(clock_count: Int) -> List<Span> {
+  var spans = List.filled_by(clock_count, at => span(at, 0, at, -long, long))
+  spans[0] = span(0, 0, 0, -3 * long, 3 * long)
+  spans
+}
+
+// Any clock calls any other at any time, so nearly every request is in conflict.
+fn add_conflicts(edit spans: List<Span>, clock_count: Int, span_count: Int) {
+  var rng = random.new(1)
+  for at in spans.size..span_count {
+    start = -long + rng.between(-1000, 1000)
+    end = long + rng.between(-1000, 1000)
+    spans.push(span(at, rng.below(clock_count), rng.below(clock_count), start, end))
+  }
+}
+
+fn check_conflicts(span_count: Int, clock_count: Int) {
+  var spans = one_each(clock_count)
+  add_conflicts(edit spans, clock_count, span_count)
+  check("conflicts", spans, analysis => analysis.clips.size > span_count / 2)
+}
+
+// Each clock calls the next, around a ring, and every call leaves less room at both ends.
+fn check_ring(span_count: Int, clock_count: Int) {
+  var spans = one_each(clock_count)
+  for at in clock_count..span_count {
+    from = 1 + at % (clock_count - 1)
+    to = 1 + from % (clock_count - 1)
+    margin = span_count - at
+    skew = if from == 1 { long / 2 } else if to == 1 { -long / 2 } else { 0 }
+    spans.push(span(at, from, to, skew - long + margin, skew + long - margin))
+  }
+
+  check("ring", spans, analysis => analysis.clips.is_empty())
+}
+
+// The clocks are tied together in a row, but for one in the middle, which drifts. So each call to
+// that one moves half of the clocks.
+fn check_row(span_count: Int, clock_count: Int) {
+  var spans = List.filled_by(clock_count, at => span(at, at - 1, at, -long, long))
+  middle = clock_count / 2
+  for at in middle..clock_count { spans[at] = span(at, at - 1, at, -long / 2, long / 2) }
+  for at in clock_count..span_count { spans.push(span(at, middle - 1, middle, -long - at, -at)) }
+
+  check("row", spans, analysis => analysis.clocks[clock_count - 1].shift == span_count - 1)
+}
+
+// Each span is inside the one before it, on a clock that's picked at random and is seconds out.
+fn check_deep(span_count: Int, clock_count: Int) {
+  var rng = random.new(1)
+  skews = List.filled_by(clock_count, _ => rng.between(-5_000_000_000, 5_000_000_000))
+  spans = List.filled_by(span_count, at => {
+    clock = if at < clock_count { at } else { rng.below(clock_count) }
+    margin = at * (2 * span_count - at)
+    span(at, at - 1, clock, skews[clock] - long + margin, skews[clock] + long - margin)
+  })
+
+  check("deep", spans, analysis => analysis.clips.is_empty())
+}
+
+fn main() {
+  for (span_count, clock_count) in [(1_000_000, 100), (10_000, 1000)] {
+    check_conflicts(span_count, clock_count)
+    check_ring(span_count, clock_count)
+    check_row(span_count, clock_count)
+    check_deep(span_count, clock_count)
+  }
+}
