@@ -15,6 +15,9 @@ type Solver {
 // How much later a clock has to move.
 data Push { clock: Size, amount: i128 }
 
+// This only affects the speed. A larger batch saves more searches, unless it has a conflict.
+const batch_size = 1000
+
 // Meets each request as far as those before it allow. Of the shifts that are left, returns those
 // that move no clock later than it must go, and then no clock earlier. The root's is 0.
 pub fn choose_shifts(take requests: List<Request>, clock_count: Size, root: Size) -> List<i128> {
@@ -22,8 +25,26 @@ pub fn choose_shifts(take requests: List<Request>, clock_count: Size, root: Size
   for clock in 0..clock_count { requests.push(Request { from: root, to: clock, gap: 0 }) }
 
   var solver = Solver { gaps: List.filled(clock_count, Map()), shifts: List.filled(clock_count, 0) }
-  for request in requests { solver.grant(request) }
+  for at, request in requests {
+    if at % batch_size == 0 { solver.look_ahead(requests[at..].first_items(batch_size)) }
+    solver.grant(request)
+  }
+
   solver.shifts.map(shift => shift - solver.shifts[root])
+}
+
+// Finds shifts that are likely to meet these requests, without granting any. If a clock drifts,
+// each request asks for a little more than the last, and would need a search of its own. Trying the
+// largest first leaves few that do.
+fn Solver.look_ahead(edit self, batch: [Request]) {
+  var trial = copy self
+  for request in batch.sorted_by(request => @spare(request)) { trial.grant(request) }
+  @shifts = trial.shifts
+}
+
+// Returns how much more than it asks for a request has now, which is negative if it isn't met.
+fn Solver.spare(self, request: Request) -> i128 {
+  @shifts[request.to] - @shifts[request.from] - request.gap
 }
 
 // Grants as much of a request as can be met.

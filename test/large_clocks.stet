@@ -76,6 +76,18 @@ fn check_row(span_count: Int, clock_count: Int) {
   check("row", spans, analysis => analysis.clocks[clock_count - 1].shift == span_count - 1)
 }
 
+// Conflicts tie all but one of the clocks together, and that one then drifts against them all.
+fn check_drift(span_count: Int, clock_count: Int) {
+  var spans = one_each(clock_count)
+  last = clock_count - 1
+  add_conflicts(edit spans, last, span_count / 5)
+  for at in spans.size..span_count {
+    spans.push(span(at, 1 + at % (last - 1), last, 0, long + 10_000 * at))
+  }
+
+  check("drift", spans, analysis => analysis.clips.all(clip => clip.span < span_count / 5))
+}
+
 // Each span is inside the one before it, on a clock that's picked at random and is seconds out.
 fn check_deep(span_count: Int, clock_count: Int) {
   var rng = random.new(1)
@@ -94,6 +106,7 @@ fn main() {
     check_conflicts(span_count, clock_count)
     check_ring(span_count, clock_count)
     check_row(span_count, clock_count)
+    check_drift(span_count, clock_count)
     check_deep(span_count, clock_count)
   }
 }
