@@ -12,22 +12,110 @@ pub type Clocks {
   // The number of each span's clock.
   pub readonly numbers: List<Size>,
 }
+  claim @named.size <= max_clocks and every number in @numbers { number <= @named.size }
+
+pub spec fn names_a_clock(spans: [Span]) -> Bool {
+  any span in spans { span.clock is not none }
+}
+
+// Says that this span names a clock, and that no earlier one names the same.
+pub spec fn is_first_mention(spans: [Span], at: Int) -> Bool {
+  0 <= at < spans.size
+    and spans[at].clock is not none
+    and every earlier in 0..at { spans[earlier].clock != spans[at].clock }
+}
+
+// Returns the positions of the first mentions that come before `end`.
+pub spec fn first_mentions(spans: [Span], end: Int) -> [Int] {
+  range_list(0, end).filter(at => is_first_mention(spans, at))
+}
+
+pub spec fn are_few_enough(spans: [Span]) -> Bool {
+  first_mentions(spans, spans.size).size <= max_clocks
+}
+
+// Says that this problem names the span that first mentions one clock too many.
+pub spec fn has_too_many(spans: [Span], problem: Problem) -> Bool {
+  problem is :too_many_clocks(id) and any at, span in spans {
+    span.id == id and is_first_mention(spans, at) and first_mentions(spans, at).size == max_clocks
+  }
+}
+
+// Says that the named clocks are listed once each, in order of first mention.
+pub spec fn are_listed(spans: [Span], end: Int, named: [Mention]) -> Bool {
+  firsts = first_mentions(spans, end)
+  named.size == firsts.size and every number, first in named {
+    first.span == firsts[number]
+      and first.span < spans.size
+      and spans[first.span].clock == some(first.name)
+  }
+}
+
+// Says that a span is on the clock that it names, or else on its parent's, or else on a new one.
+pub spec fn is_on_its_clock(
+  spans: [Span],
+  tree: Tree,
+  named: [Mention],
+  numbers: [Size],
+  at: Int,
+) -> Bool {
+  0 <= at < spans.size
+    and spans.size == tree.parents.size == numbers.size
+    and if spans[at].clock is some(name) {
+      named.find_where(first => first.name == name) == some(numbers[at])
+    } else if tree.parents[at] is some(parent) {
+      numbers[at] == numbers[parent]
+    } else {
+      numbers[at] == named.size
+    }
+}
 
 pub fn Clocks.new(spans: [Span], tree: Tree) -> Clocks fails Problem {
   proved require tree.parents.size == spans.size
+  claim succeeds == are_few_enough(spans)
+  claim if fails problem { has_too_many(spans, problem) }
+  claim if succeeds { result.named.is_empty() == not names_a_clock(spans) }
+  claim if succeeds {
+    result.numbers.size == spans.size and are_listed(spans, spans.size, result.named)
+  }
+
+  claim if succeeds {
+    every at in 0..spans.size {
+      is_on_its_clock(spans, tree, result.named, result.numbers, at)
+    }
+  }
 
   var named = List<Mention>(), by_name = Map<Str, Size>()
   for at, span in spans {
+    invariant named.size <= max_clocks and are_listed(spans, at, named)
+    invariant every name, number in by_name {
+      named.find_where(first => first.name == name) == some(number)
+    }
+
+    invariant every first in named { first.span < at }
+    invariant every earlier in 0..at {
+      if spans[earlier].clock is some(name) { by_name.has(name) }
+    }
+
     if span.clock is some(name) and not by_name.has(name) {
+      prove is_first_mention(spans, at)
+      proof mentions_only_grow(spans, at + 1, spans.size)
       if named.size == max_clocks { fail Problem.too_many_clocks(span.id) }
       by_name[name] = named.size
       named.push(Mention { name, span: at })
+    } else {
+      prove not is_first_mention(spans, at)
     }
   }
 
   var numbers = List<Size>.filled(spans.size, named.size)
   if named.is_empty() { return Clocks { named, numbers } }
-  for at in tree.parents_first() {
+  order = tree.parents_first()
+  for done, at in order {
+    invariant every number in numbers { number <= named.size }
+    invariant spans[tree.root].clock is not none or numbers[tree.root] == named.size
+    invariant every step in 0..done { is_on_its_clock(spans, tree, named, numbers, order[step]) }
+
     if spans[at].clock is some(name) {
       numbers[at] = by_name[name]
     } else if tree.parents[at] is some(parent) {
@@ -36,4 +124,11 @@ pub fn Clocks.new(spans: [Span], tree: Tree) -> Clocks fails Problem {
   }
 
   Clocks { named, numbers }
+}
+
+proof fn mentions_only_grow(spans: [Span], end: Int, later: Int) {
+  require 0 <= end <= later
+  claim first_mentions(spans, end).size <= first_mentions(spans, later).size
+
+  if end < later { mentions_only_grow(spans, end, later - 1) }
 }

@@ -5,8 +5,8 @@ pub module
 must not panic
 
 import ./blame { Trace }
-import ./clocks { Clocks }
-import ./crossings
+import ./clocks { Clocks, names_a_clock }
+import ./crossings { find_shifts }
 import ./interval
 import ./placement
 import ./report
@@ -47,12 +47,34 @@ pub fn analyze(spans: [Span]) -> Analysis fails Problem {
   claim terminates
 
   // Just the valid traces are accepted, and a refusal names a fault that the trace really has.
-  claim succeeds == (shape.is_one_tree(spans) and placement.has_usable_times(spans, Tree(spans)))
+  claim if not names_a_clock(spans) {
+    succeeds == (shape.is_one_tree(spans) and placement.has_usable_times(spans, Tree(spans)))
+  }
+
+  claim if names_a_clock(spans) {
+    succeeds
+      == (shape.is_one_tree(spans)
+        and clocks.are_few_enough(spans)
+        and crossings.has_usable_durations(spans)
+        and crossings.has_usable_shifts(
+          spans,
+          Clocks(spans, Tree(spans)),
+          find_shifts(spans, Tree(spans), Clocks(spans, Tree(spans))),
+        ))
+  }
+
   claim if fails problem {
-    if shape.is_one_tree(spans) {
-      placement.has_bad_times(spans, Tree(spans), problem)
-    } else {
+    if not shape.is_one_tree(spans) {
       shape.has_bad_shape(spans, problem)
+    } else if not names_a_clock(spans) {
+      placement.has_bad_times(spans, Tree(spans), problem)
+    } else if not clocks.are_few_enough(spans) {
+      clocks.has_too_many(spans, problem)
+    } else if not crossings.has_usable_durations(spans) {
+      crossings.has_bad_duration(spans, problem)
+    } else {
+      on = Clocks(spans, Tree(spans))
+      crossings.has_bad_shift(spans, on, find_shifts(spans, Tree(spans), on), problem)
     }
   }
 
@@ -89,9 +111,24 @@ pub fn analyze(spans: [Span]) -> Analysis fails Problem {
     }
   }
 
-  claim if succeeds {
+  claim if succeeds and not names_a_clock(spans) {
     every at in 0..spans.size {
       placement.is_well_placed(spans, Tree(spans), result.placements, at)
+    }
+  }
+
+  claim if succeeds and names_a_clock(spans) {
+    on = Clocks(spans, Tree(spans))
+    shifts = find_shifts(spans, Tree(spans), on)
+    crossings.follow_rules(spans, Tree(spans), on, shifts) and every at in 0..spans.size {
+      clocks.is_on_its_clock(spans, Tree(spans), on.named, on.numbers, at)
+        and crossings.is_placed(
+          spans,
+          Tree(spans),
+          result.placements,
+          at,
+          crossings.shift_of(on, shifts, at),
+        )
     }
   }
 
@@ -111,13 +148,14 @@ pub fn analyze(spans: [Span]) -> Analysis fails Problem {
   }
 
   claim if succeeds { report.lists_clips(result.placements, result.clips) }
+  claim if succeeds { report.lists_clocks(spans, result.placements, result.clocks) }
 
   tree = Tree(spans)
   on_clocks = Clocks(spans, tree)
   placements = if on_clocks.named.is_empty() {
     placement.place_all(spans, tree)
   } else {
-    crossings.place_by_clock(spans, tree, on_clocks)
+    crossings.place_by_clock(spans, tree, on_clocks, find_shifts(spans, tree, on_clocks))
   }
 
   timeline = walk.find_timeline(spans, tree, placements)
@@ -125,7 +163,7 @@ pub fn analyze(spans: [Span]) -> Analysis fails Problem {
     shares: shares.add_up(timeline, spans.size, proof_only(placements[tree.root].clipped)),
     corrections: report.find_corrections(tree, placements),
     clips: report.find_clips(placements),
-    clocks: report.find_clock_shifts(on_clocks, placements),
+    clocks: report.find_clock_shifts(spans, on_clocks, placements),
     timeline,
     placements,
   }

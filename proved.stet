@@ -2,7 +2,9 @@
 part proofs/overlaps
 
 import ./blame { Trace }
+import ./clocks { Clocks, are_few_enough, names_a_clock }
 import ./critpath { Placement, Segment, Span, analyze }
+import ./crossings { all_plausible, find_shifts }
 import ./placement { agrees_with, is_well_placed, total_shift }
 import ./report { was_corrected }
 import ./shape { is_one_tree }
@@ -32,13 +34,15 @@ pub proof fn good_clocks_are_left_alone(spans: [Span]) {
 
 // A tree whose clocks agree is never refused, however near its times are to the limits of an Int.
 pub proof fn good_traces_are_accepted(spans: [Span]) {
-  require is_one_tree(spans), all_agree(spans)
+  require is_one_tree(spans), all_agree(spans), are_few_enough(spans)
   require every span in spans { 0 <= span.end - span.start <= Int.max_value() }
   claim analyze(spans) succeeds
 
   prove every at in 0..spans.size { total_shift(spans, Tree(spans), at) == 0 } by {
     needs_no_shift(spans, Tree(spans), at)
   }
+
+  prove all_plausible(spans, Tree(spans), Clocks(spans, Tree(spans)))
 }
 
 pub spec fn all_agree(spans: [Span]) -> Bool {

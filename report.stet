@@ -1,6 +1,7 @@
 // Lists what was done to the recorded times.
-import ./clocks { Clocks }
+import ./clocks { Clocks, are_listed, first_mentions }
 import ./placement { Placement }
+import ./span { Span }
 import ./tree { Tree }
 
 // A span whose clock disagreed with its parent's, and what was added to its recorded times. Its
@@ -49,6 +50,17 @@ pub spec fn lists_clips(placements: [Placement], listed: [Clip]) -> Bool {
     }
 }
 
+// Says that each named clock is listed once, in order of first mention and with that span's shift.
+pub spec fn lists_clocks(spans: [Span], placements: [Placement], listed: [ClockShift]) -> Bool {
+  firsts = first_mentions(spans, spans.size)
+  placements.size == spans.size and listed.size == firsts.size and every number, entry in listed {
+    at = firsts[number]
+    0 <= at < spans.size
+      and spans[at].clock == some(entry.name)
+      and placements[at].shift == entry.shift
+  }
+}
+
 pub fn find_corrections(tree: Tree, placements: [Placement]) -> List<Correction> {
   proved require placements.size == tree.parents.size
   claim lists_corrections(tree, placements, result)
@@ -76,6 +88,13 @@ pub fn find_clips(placements: [Placement]) -> List<Clip> {
   clips
 }
 
-pub fn find_clock_shifts(clocks: Clocks, placements: [Placement]) -> List<ClockShift> {
+pub fn find_clock_shifts(
+  spans: [Span],
+  clocks: Clocks,
+  placements: [Placement],
+) -> List<ClockShift> {
+  proved require placements.size == spans.size and are_listed(spans, spans.size, clocks.named)
+  claim lists_clocks(spans, placements, result)
+
   clocks.named.map(first => ClockShift { name: first.name, shift: placements[first.span].shift })
 }

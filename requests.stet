@@ -1,93 +1,79 @@
 // Chooses a shift for each clock, given requests about the differences between those shifts.
+part proofs/least_moves
+
+import ./solver { grant_all }
+import ./span { max_clocks }
+
+// No two times are further apart than this.
+pub const max_gap = i128(1) << 64
 
 // Asks that the shift of clock `to`, less that of clock `from`, be at least `gap`.
-pub data Request { from: Size, to: Size, gap: i128 }
+pub data Request { from: Size, to: Size, gap: i128 } where -max_gap <= gap <= max_gap
 
-// What has been granted so far, and some shifts that respect it all. A request that those already
-// meet needs no search.
-type Solver {
-  // `gaps[from][to]` is the least that `to`'s shift may exceed `from`'s by.
-  gaps: List<Map<Size, i128>>,
-  // These only ever rise, and only their differences matter.
-  shifts: List<i128>,
+// Returns how far these shifts are from meeting a request.
+pub spec fn shortfall(request: Request, shifts: [i128]) -> Int {
+  max(0, request.gap - difference(shifts, request.from, request.to))
 }
 
-// How much later a clock has to move.
-data Push { clock: Size, amount: i128 }
+pub spec fn difference(shifts: [i128], from: Int, to: Int) -> Int {
+  if 0 <= from < shifts.size and 0 <= to < shifts.size { shifts[to] - shifts[from] } else { 0 }
+}
 
-// This only affects the speed. A larger batch saves more searches, unless it has a conflict.
-const batch_size = 1000
-
-// Meets each request as far as those before it allow. Of the shifts that are left, returns those
-// that move no clock later than it must go, and then no clock earlier. The root's is 0.
-pub fn choose_shifts(take requests: List<Request>, clock_count: Size, root: Size) -> List<i128> {
-  for clock in 0..clock_count { requests.push(Request { from: clock, to: root, gap: 0 }) }
-  for clock in 0..clock_count { requests.push(Request { from: root, to: clock, gap: 0 }) }
-
-  var solver = Solver { gaps: List.filled(clock_count, Map()), shifts: List.filled(clock_count, 0) }
-  for at, request in requests {
-    if at % batch_size == 0 { solver.look_ahead(requests[at..].first_items(batch_size)) }
-    solver.grant(request)
+// Says that `other` does at least as well as `shifts` by each of the first `count` requests.
+pub spec fn does_as_well(requests: [Request], count: Int, other: [i128], shifts: [i128]) -> Bool {
+  other.size == shifts.size and every at, request in requests {
+    if at < count { shortfall(request, other) <= shortfall(request, shifts) }
   }
-
-  solver.shifts.map(shift => shift - solver.shifts[root])
 }
 
-// Finds shifts that are likely to meet these requests, without granting any. If a clock drifts,
-// each request asks for a little more than the last, and would need a search of its own. Trying the
-// largest first leaves few that do.
-fn Solver.look_ahead(edit self, batch: [Request]) {
-  var trial = copy self
-  for request in batch.sorted_by(request => @spare(request)) { trial.grant(request) }
-  @shifts = trial.shifts
-}
-
-// Returns how much more than it asks for a request has now, which is negative if it isn't met.
-fn Solver.spare(self, request: Request) -> i128 {
-  @shifts[request.to] - @shifts[request.from] - request.gap
-}
-
-// Grants as much of a request as can be met.
-fn Solver.grant(edit self, request: Request) {
-  Request { from, to, gap } = request
-  wanted = if @gaps[to].get(from) is some(back) { min(gap, -back) } else { gap }
-  if @shifts[to] - @shifts[from] < wanted {
-    @widen(from, to, wanted)
-
-    // After a conflict the two clocks are tied, which is noted so that the next needs no search.
-    if @shifts[to] - @shifts[from] < wanted { @keep(to, from, @shifts[from] - @shifts[to]) }
-  }
-
-  @keep(from, to, min(gap, @shifts[to] - @shifts[from]))
-}
-
-fn Solver.keep(edit self, from: Size, to: Size, gap: i128) {
-  @gaps[from][to] = max(gap, @gaps[from].get(to) else gap)
-}
-
-// Moves `to` later, with the clocks that it pushes, until it's `gap` after `from` or pushes that
-// too.
-fn Solver.widen(edit self, from: Size, to: Size, gap: i128) {
-  // This is Dijkstra's search. A push only gets weaker as it's passed on, so the strongest is
-  // final.
-  var pushes = List<i128>.filled(@shifts.size, 0), is_final = List.filled(@shifts.size, false)
-  var queue = Heap<Push>()
-  pushes[to] = @shifts[from] + gap - @shifts[to]
-  queue.push(Push { clock: to, amount: pushes[to] }, is_stronger)
-  while queue.pop(is_stronger) is some(push) and push.amount > pushes[from] {
-    if is_final[push.clock] { continue }
-    is_final[push.clock] = true
-    for next, least in @gaps[push.clock] {
-      amount = @shifts[push.clock] + push.amount + least - @shifts[next]
-      if amount > pushes[next] {
-        pushes[next] = amount
-        queue.push(Push { clock: next, amount }, is_stronger)
+// Says that no shifts come nearer to meeting a request, except at the cost of an earlier one.
+pub spec fn meets_in_order(requests: [Request], shifts: [i128]) -> Bool {
+  every other: List<i128> {
+    every at, request in requests {
+      if does_as_well(requests, at, other, shifts) {
+        shortfall(request, shifts) <= shortfall(request, other)
       }
     }
   }
-
-  // Whatever part of the push came back around to `from` gains nothing.
-  for clock, amount in pushes { @shifts[clock] += max(0, amount - pushes[from]) }
 }
 
-fn is_stronger(a: Push, b: Push) -> Bool { a.amount > b.amount }
+// Says that, of the shifts which do as well by every request and leave the root's at 0, these move
+// no clock later by more than it must. Subject to that, they move none earlier by more than it
+// must.
+pub spec fn moves_least(requests: [Request], root: Int, shifts: [i128]) -> Bool {
+  0 <= root < shifts.size and shifts[root] == 0 and every other: List<i128> {
+    if does_as_well(requests, requests.size, other, shifts) and other[root] == 0 {
+      is_no_later(shifts, other)
+        and if is_no_later(other, shifts) {
+          every clock, shift in shifts { other[clock] <= shift }
+        }
+    }
+  }
+}
+
+// Says that `shifts` moves no clock later by more than `other` does.
+pub spec fn is_no_later(shifts: [i128], other: [i128]) -> Bool {
+  shifts.size == other.size and every clock, shift in shifts { shift <= max(0, other[clock]) }
+}
+
+// Meets each request as far as those before it allow. Of the shifts that are left, returns those
+// that move no clock later than it must go, and then no clock earlier. The root's is 0.
+pub fn choose_shifts(requests: [Request], clock_count: Size, root: Size) -> List<i128> {
+  proved require root < clock_count <= max_clocks + 1
+  proved require every request in requests {
+    request.from < clock_count and request.to < clock_count
+  }
+
+  claim result.size == clock_count
+  claim meets_in_order(requests, result) and moves_least(requests, root, result)
+
+  // Not to move later, and then not to move earlier, are just the last things that each clock asks.
+  all = requests
+    + List.filled_by(clock_count, clock => Request { from: clock, to: root, gap: 0 })
+    + List.filled_by(clock_count, clock => Request { from: root, to: clock, gap: 0 })
+  found = grant_all(all, clock_count)
+  shifts = found.map(shift => shift - found[root])
+  proof only_differences_matter(all, found, shifts)
+  proof last_requests_move_least(requests, all, root, shifts)
+  shifts
+}
