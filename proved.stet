@@ -1,12 +1,15 @@
 // Laws about whole traces, which follow from the claims on `analyze`. Users can't import this file.
-part proofs/overlaps
+part proofs/named_clocks, proofs/overlaps
 
 import ./blame { Trace }
-import ./clocks { Clocks, are_few_enough, names_a_clock }
+import ./clocks { Clocks, are_few_enough, is_on_its_clock, names_a_clock }
 import ./critpath { Placement, Segment, Span, analyze }
-import ./crossings { all_plausible, find_shifts }
+import ./crossings {
+  all_plausible, crossed_from, end_requests, find_shifts, shift_of, start_requests,
+}
 import ./placement { agrees_with, is_well_placed, total_shift }
 import ./report { was_corrected }
+import ./requests { meets_in_order, shortfall }
 import ./shape { is_one_tree }
 import ./tree { Tree }
 import ./walk { follows_rule, is_inside_root, is_nested }
@@ -76,6 +79,89 @@ proof fn needs_no_shift(spans: [Span], tree: Tree, at: Int) {
   decreases tree.depths[at]
 
   if tree.parents[at] is some(parent) { needs_no_shift(spans, tree, parent) }
+}
+
+// In a trace that names a clock, all spans on one clock move by the same amount, and those on the
+// root's never move.
+pub proof fn each_clock_moves_as_one(spans: [Span], a: Int, b: Int) {
+  require names_a_clock(spans), 0 <= a < spans.size, 0 <= b < spans.size
+  claim if analyze(spans) returns analysis {
+    tree = Tree(spans)
+    (if clock_of(spans, tree, a) == clock_of(spans, tree, b) {
+      analysis.placements[a].shift == analysis.placements[b].shift
+    })
+      and if clock_of(spans, tree, a) == spans[tree.root].clock {
+        analysis.placements[a].shift == 0
+      }
+  }
+
+  if analyze(spans) returns _ {
+    tree = Tree(spans)
+    on = Clocks(spans, tree)
+    has_its_number(spans, tree, on, a)
+    has_its_number(spans, tree, on, b)
+    has_its_number(spans, tree, on, tree.root)
+  }
+}
+
+// Returns the name of a span's clock, which is none for that of a root that names none.
+pub spec fn clock_of(spans: [Span], tree: Tree, at: Int) -> Text? {
+  decreases tree.depths.get(at) else 0
+
+  if not (0 <= at < spans.size == tree.parents.size) { return none }
+  if spans[at].clock is not none { return spans[at].clock }
+  parent = tree.parents[at] else return none
+  clock_of(spans, tree, parent)
+}
+
+// Nobody is cut short by a poor choice of shifts. If any would put every crossing in its place,
+// then so do the ones that are chosen, unless every crossing was plausible as it was.
+pub proof fn crossings_fit_if_they_can(spans: [Span], other: List<i128>) {
+  require names_a_clock(spans)
+  claim if analyze(spans) returns analysis {
+    tree = Tree(spans)
+    on = Clocks(spans, tree)
+    if other.size == analysis.clocks.size + 1
+        and all_fit(spans, tree, on, other, spans.size)
+        and not all_plausible(spans, tree, on) {
+      every at, child in spans {
+        if crossed_from(tree, on, at) is some(parent) {
+          fits(
+            child,
+            analysis.placements[at].shift,
+            spans[parent],
+            analysis.placements[parent].shift,
+          )
+        }
+      }
+    }
+  }
+
+  if analyze(spans) returns analysis {
+    tree = Tree(spans)
+    on = Clocks(spans, tree)
+    if other.size == analysis.clocks.size + 1
+        and all_fit(spans, tree, on, other, spans.size)
+        and not all_plausible(spans, tree, on) {
+      chosen_shifts_fit(spans, tree, on, other, find_shifts(spans, tree, on))
+    }
+  }
+}
+
+// Says that these shifts, one for each clock, put each crossing before `end` in its place.
+pub spec fn all_fit(spans: [Span], tree: Tree, on: Clocks, shifts: [i128], end: Int) -> Bool {
+  end <= spans.size == tree.parents.size and every at in 0..end {
+    if crossed_from(tree, on, at) is some(parent) {
+      fits(spans[at], shift_of(on, shifts, at), spans[parent], shift_of(on, shifts, parent))
+    }
+  }
+}
+
+// Says that, once each is moved, a child doesn't begin before its parent, or end after it if it was
+// awaited.
+pub spec fn fits(child: Span, shift: Int, parent: Span, parent_shift: Int) -> Bool {
+  parent.start + parent_shift <= child.start + shift
+    and if child.is_awaited { child.end + shift <= parent.end + parent_shift }
 }
 
 // An overlap doesn't cost a child its blame. If the timeline passes to `next` as that begins, and
