@@ -115,15 +115,13 @@ pub spec fn clock_of(spans: [Span], tree: Tree, at: Int) -> Text? {
 }
 
 // Nobody is cut short by a poor choice of shifts. If any would put every crossing in its place,
-// then so do the ones that are chosen, unless every crossing was plausible as it was.
+// then so do the ones that are chosen.
 pub proof fn crossings_fit_if_they_can(spans: [Span], other: List<i128>) {
   require names_a_clock(spans)
   claim if analyze(spans) returns analysis {
     tree = Tree(spans)
     on = Clocks(spans, tree)
-    if other.size == analysis.clocks.size + 1
-        and all_fit(spans, tree, on, other, spans.size)
-        and not all_plausible(spans, tree, on) {
+    if other.size == analysis.clocks.size + 1 and all_fit(spans, tree, on, other, spans.size) {
       every at, child in spans {
         if crossed_from(tree, on, at) is some(parent) {
           fits(
