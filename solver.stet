@@ -234,14 +234,15 @@ fn Solver.pass_on(
   claim @only_pushed_by(clock, old pushes, pushes)
 
   onward = @gaps[clock]
+  pushed_to = @shifts[clock] + pushes[clock]
   for next, gap in onward {
     invariant is_queued(queue.items(), pushes, is_final, pushes[clock])
     invariant @only_pushed_by(clock, old pushes, pushes)
     invariant every other, least in onward {
-      _rest.has(other) or @shifts[clock] + pushes[clock] + least <= @shifts[other] + pushes[other]
+      _rest.has(other) or pushed_to + least <= @shifts[other] + pushes[other]
     }
 
-    amount = @shifts[clock] + pushes[clock] + gap - @shifts[next]
+    amount = pushed_to + gap - @shifts[next]
     if amount > pushes[next] {
       pushes[next] = amount
       queue.push(Push { clock: next, amount }, is_stronger)

@@ -3,6 +3,7 @@
 import critpath { Analysis, Span }
 import random
 
+// This leaves room for a slow, busy machine.
 const time_limit = 20s
 const long = 1_000_000_000_000
 
@@ -49,6 +50,20 @@ fn check_conflicts(span_count: Int, clock_count: Int) {
   var spans = one_each(clock_count)
   add_conflicts(edit spans, clock_count, span_count)
   check("conflicts", spans, analysis => analysis.clips.size > span_count / 2)
+}
+
+// Each call is to a higher clock, and sticks out further at both ends than the last. So every start
+// can be met, and then hardly any end. This is the slowest shape that's known.
+fn check_timeouts(span_count: Int, clock_count: Int) {
+  var spans = one_each(clock_count), rng = random.new(1)
+  for at in clock_count..span_count {
+    a = rng.between(1, clock_count - 1)
+    b = rng.between(1, clock_count - 1)
+    reach = long + 1000 * at + rng.below(1000)
+    spans.push(span(at, min(a, b), max(a, b), -reach, reach))
+  }
+
+  check("timeouts", spans, analysis => analysis.clips.size == span_count - clock_count)
 }
 
 // Each clock calls the next, around a ring, and every call leaves less room at both ends.
@@ -104,6 +119,7 @@ fn check_deep(span_count: Int, clock_count: Int) {
 fn main() {
   for (span_count, clock_count) in [(1_000_000, 100), (10_000, 1000)] {
     check_conflicts(span_count, clock_count)
+    check_timeouts(span_count, clock_count)
     check_ring(span_count, clock_count)
     check_row(span_count, clock_count)
     check_drift(span_count, clock_count)
