@@ -6,8 +6,8 @@ None.
 ## Rules that must always hold
 1. The timeline covers the root's duration exactly, with no gaps or overlaps.
 2. Work that wasn't awaited never gets the blame, and nor does anything inside it.
-3. A clock correction never changes an operation's duration. In a trace that names no clock, it never
-   leaves one beginning further outside its parent than it was recorded.
+3. A clock correction never changes an operation's duration. In a trace that names no clock, it
+   never leaves one beginning further outside its parent than it was recorded.
 4. Anything that still sticks out is clipped and reported.
 5. Nobody is blamed for a time when they weren't running.
 6. Each share is that operation's time in the timeline, so the shares add up to the whole delay.

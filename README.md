@@ -45,6 +45,38 @@ mail lost 300
 demo/main.stet is a longer example, which draws a chart. Build it with
 `stet build demo/main.stet -o tmp/demo`, and run tmp/demo.
 
+## Naming clocks
+If you know which host recorded each span, name it as the span's `clock`. All the spans on one clock
+then move together, so calls to a skewed host keep their order and their blame.
+
+```stet
+import local/critpath { Span }
+
+fn main() {
+  spans = [
+    Span { id: "page", start: 0, end: 1000, clock: "web" },
+    Span { id: "read", parent: "page", start: 5000, end: 5290, clock: "db" },
+    Span { id: "write", parent: "page", start: 5300, end: 5890, clock: "db" },
+    Span { id: "sync", parent: "write", start: 5700, end: 5890 },  // It's on its parent's clock.
+  ]
+
+  analysis = critpath.analyze(spans)
+  for clock in analysis.clocks { Console.print("{clock.name} moved {clock.shift}") }
+  for segment in analysis.timeline {
+    Console.print("{segment.during.start}..{segment.during.end} {spans[segment.span].id}")
+  }
+}
+```
+```text
+web moved 0
+db moved -4890
+0..110 page
+110..400 read
+400..410 page
+410..810 write
+810..1000 sync
+```
+
 ## What goes in and what comes out
 Spans can be listed in any order, and times are Ints in any one unit. An `Analysis` refers to each
 span by its position in your list, so you can keep names and other details in a list beside it.
@@ -57,18 +89,23 @@ span by its position in your list, so you can keep names and other details in a 
 | `corrections` | Each span that moved differently from its parent, with its whole `shift` |
 | `clips` | Each span that was clipped, awaited or not, with the time that it `lost` |
 | `placements` | Each span's `shift`, and its `corrected` and `clipped` times |
+| `clocks` | Each named clock's `name` and `shift`, even if that's 0, in order of first mention |
 
 `analyze` fails with a `Problem` if the list isn't one tree (`no_root`, `second_root`,
 `duplicate_id`, `unknown_parent`, `own_ancestor`), if a span `ends_before_start`, or if a duration,
-shift or corrected time doesn't fit in an Int (`out_of_range`). All but the first hold a span's id.
+shift or corrected time doesn't fit in an Int (`out_of_range`). A trace may name 1,000 clocks, and
+the span that first mentions one more is refused as `too_many_clocks`. All but `no_root` hold a
+span's id.
 
-There's no limit on size or depth. A million spans take about half a second and 260 MB, input
-included.
+There's no limit on size or depth. A million spans take about half a second and 290 MB, input
+included. On 100 named clocks they take up to a second and a half, and 360 MB. 10,000 spans on 1,000
+clocks take under a second, or up to four if nearly all of them conflict. A million such spans on
+1,000 clocks would take far longer.
 
 ## How it decides
-1. **Correct the clocks,** from the root down. A child moves with its parent if that leaves it
-   somewhere plausible, and otherwise keeps its recorded times if those are plausible. Failing both,
-   it moves as the last column says.
+1. **Correct the clocks.** If any span names one, see "With named clocks" below. Otherwise work from
+   the root down. A child moves with its parent if that leaves it somewhere plausible, and otherwise
+   keeps its recorded times if those are plausible. Failing both, it moves as the last column says.
 
    | The child | Is plausible if it | Or else moves |
    |-|-|-|
@@ -90,13 +127,33 @@ included.
      before T. The part that's left out isn't a clip. Then carry on from the child's start.
    - Time that no such child accounts for is the parent's own.
 
+### With named clocks
+Once any span names a clock, these rules replace step 1. Names are compared exactly. A span that
+names none is on its parent's clock, and a root that names none has a clock of its own. Each clock
+gets one shift, and the root's is 0. A *crossing* is a child on a different clock from its parent,
+and only crossings decide the shifts.
+
+1. If every crossing is plausible by the table above, with it and its parent as recorded, nothing
+   moves.
+2. Otherwise each crossing asks not to begin before its parent. Each awaited one also asks not to
+   end after its parent, however long it is.
+3. Take every request about a start, in list order, and then every request about an end, in list
+   order. Meet each if those before it allow. If they don't, that child sticks out at that side by
+   the least that they allow, and later requests must respect that.
+4. Of the choices left, no clock moves later by more than it must. Subject to that, none moves
+   earlier by more than it must.
+
+Whatever still sticks out, at either side, is clipped and reported.
+
 ## Limits
 Times can't prove who waited for whom. A child that really ran alongside the next one can be blamed
 if it was over half done, and skew of half a child's length or more can still hide it.
 
 Skew is inferred from the times alone, so a correction is a best guess. If `corrections` names a
 span on the path, its duration is right but its position may not be. Every shift is reported, but
-skew that leaves a child somewhere plausible isn't noticed. These cases can misplace the blame:
+skew that leaves a child somewhere plausible isn't noticed.
+
+In a trace that names no clock, these cases can misplace the blame:
 
 - **Timeouts.** An awaited child that really outlived its parent looks skewed. If it's short enough
   to fit, it's moved inside, and can take the blame for time before it really began.
@@ -115,13 +172,23 @@ Unawaited work under a parent whose clock is slow moves with that parent, unless
 before it. So work that was really on the root's clock can be moved long past the end, and reported
 as wholly clipped. No blame changes.
 
+A trace that names a clock has these limits instead:
+
+- **An unnamed span's own skew isn't corrected.** It moves with its parent, and is clipped if it
+  sticks out. So name every span that another host recorded.
+- **A timeout can pull its clock early.** Once any crossing is implausible, an awaited one that
+  really outlived its parent asks to end inside it, and everything on its clock moves too.
+- **List order settles conflicts.** If timeouts or drift keep the requests from all being met, the
+  same spans in another order can get other shifts.
+
 ## What's proved
 For every list of spans, with times anywhere in an Int's range:
 
 - `analyze` ends without a panic.
-- It accepts the list if it's one tree, no span ends before it starts, and every duration, shift and
-  corrected time fits in an Int. It refuses any other. So a tree whose clocks agree is always
-  accepted, if its durations are from 0 to the largest Int.
+- It accepts the list if it's one tree, it names at most 1,000 clocks, no span ends before it
+  starts, and every duration, final shift and corrected time fits in an Int. It refuses any other.
+  So a tree whose clocks agree is always accepted, if it names no more than that and its durations
+  are from 0 to the largest Int.
 - A `Problem` is one that the list really has, and the span that it names is one at fault.
 
 Whenever it returns an analysis:
@@ -138,38 +205,55 @@ Whenever it returns an analysis:
 - An overlap doesn't hand a child's delay to its parent. If an awaited child that took any time was
   over half done by the end of one of its parent's segments, that segment only reaches back to the
   end of a child that ended at least as near.
-- A correction never changes a span's duration. Afterward no child begins before its parent, and an
-  awaited child that's short enough is inside it.
-- Each span moves by exactly the amount that step 1 above gives. One that's on neither its
-  parent's clock nor the root's stops at its parent's edge, and goes no further in.
-- If an awaited child fits in its parent, no other place there would put it nearer to one of those
-  two clocks.
-- A correction never leaves a child beginning further outside its parent than it was recorded.
-- A child that was recorded inside its parent moves just as its parent does. If no child begins
-  before its parent and no awaited one ends after it, nothing moves.
+- A correction never changes a span's duration.
+- If no child begins before its parent and no awaited one ends after it, nothing moves.
 - Each span is clipped to exactly the part that's inside its clipped parent. Every clip and every
   correction is reported once with its amount, in the order of your list, and nothing else is.
 - Each of `shares` is that span's time in the timeline, and they add up to the root's duration.
 - `ranking()` has each span that got any blame once, with its share and that share's fraction of the
   total. Larger shares come first, and equal ones are in the order of your list.
 
-The claims are on `analyze` and `ranking` in critpath.stet, and in proved.stet. Nothing in them is
-left to a check at run time.
+If the trace names no clock:
+
+- No child is left beginning before its parent, and an awaited child that's short enough is inside
+  it.
+- Each span moves by exactly the amount that step 1 above gives. One that's on neither its
+  parent's clock nor the root's stops at its parent's edge, and goes no further in.
+- If an awaited child fits in its parent, no other place there would put it nearer to one of those
+  two clocks.
+- A correction never leaves a child beginning further outside its parent than it was recorded.
+- A child that was recorded inside its parent moves just as its parent does.
+
+If it names any:
+
+- All spans on one clock move by the same amount, and those on the root's clock never move.
+- The shifts follow the four rules for named clocks. Where those compare choices, that's against
+  every other choice of shifts that fit in 128 bits.
+- If some such shifts would meet every request, the chosen ones do.
+- `clocks` has each named clock once, with its shift, in order of first mention.
+
+The claims are on `analyze` and `ranking` in critpath.stet, on `find_shifts` in crossings.stet, and
+in proved.stet. Nothing in them is left to a check at run time.
 
 **Where the proofs stop.** They show that the package follows "How it decides", and not that those
 rules find the true culprit (see Limits). They take Stet's standard library as given, including its
 maps and sorts. They don't bound time or memory, so running out of memory isn't ruled out. A
 `fraction` is the floating-point quotient, so the fractions may not add up to exactly 1. If a trace
-has several faults, they don't say which is reported, except that a fault in its shape comes first.
+has several faults, they don't say which is reported, except that a fault in its shape comes first,
+and then too many clocks.
 
 ## What's only tested
 - That the claims state the rules as they're meant. The whole analysis is also compared with a slow
-  model, which shares nothing with the code or the claims, on random, crowded and small traces.
+  model, which shares nothing with the code or the claims, on random, crowded and small traces,
+  and on the first two with named clocks.
 - That stretching a trace to the limits of an Int stretches its answers in the same way. Refusals
   at those limits are also compared with a model that uses wider numbers.
 - That calls made one after another keep their shares when their clocks are slightly out, on
   simulated requests, even if the host that makes them is seconds out.
 - That a million spans can be analyzed and ranked, whether they're deep, wide, skewed or
   overlapping, and that a cycle that long is refused.
+- That calls in a row to one named host keep their whole shares, on simulated requests.
+- That a million spans on 100 clocks, or 10,000 on 1,000, take only seconds, with conflicts,
+  timeouts and drift.
 - `Interval`'s `has` and `contains`, which some of the claims are worded with.
-- The wording of each `Problem`, and that the example at the top prints what's shown.
+- The wording of each `Problem`, and that the examples above print what's shown.
