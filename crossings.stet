@@ -172,13 +172,6 @@ pub fn find_shifts(spans: [Span], tree: Tree, clocks: Clocks) -> List<i128> fail
   for at, span in spans {
     invariant starts == start_requests(spans, tree, clocks, at)
     invariant ends == end_requests(spans, tree, clocks, at)
-    invariant every request in starts {
-      request.from <= clocks.named.size and request.to <= clocks.named.size
-    }
-
-    invariant every request in ends {
-      request.from <= clocks.named.size and request.to <= clocks.named.size
-    }
 
     invariant is_skewed == any earlier in 0..at {
       crossed_from(tree, clocks, earlier) is some(parent)

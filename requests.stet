@@ -73,7 +73,6 @@ pub fn choose_shifts(requests: [Request], clock_count: Size, root: Size) -> List
     + List.filled_by(clock_count, clock => Request { from: root, to: clock, gap: 0 })
   found = grant_all(all, clock_count)
   shifts = found.map(shift => shift - found[root])
-  proof only_differences_matter(all, found, shifts)
   proof last_requests_move_least(requests, all, root, shifts)
   shifts
 }

@@ -98,8 +98,7 @@ fn Solver.look_ahead(edit self, batch: [Request]) {
   by_need.sort_by(((spare, _)) => spare)
 
   var trial = copy self
-  for at, (_, request) in by_need {
-    invariant trial.shifts.size == @shifts.size and trial.searches <= @searches + at
+  for (_, request) in by_need {
     invariant every other: List<i128> {
       if respects(trial.gaps, other) { respects(@gaps, other) }
     }

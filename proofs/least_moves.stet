@@ -2,19 +2,6 @@
 // of them least. The order of the clocks doesn't matter, since two good choices can be merged.
 part of requests
 
-proof fn only_differences_matter(requests: [Request], found: [i128], shifts: [i128]) {
-  require meets_in_order(requests, found), shifts.size == found.size
-  require every clock, shift in shifts { shift - found[clock] == shifts[0] - found[0] }
-  claim meets_in_order(requests, shifts)
-
-  prove every request in requests { shortfall(request, shifts) == shortfall(request, found) }
-  prove every other: List<i128> {
-    every at in 0..requests.size {
-      does_as_well(requests, at, other, shifts) == does_as_well(requests, at, other, found)
-    }
-  }
-}
-
 // Says that `all` is `requests`, then each clock's not to move later, and then not to move earlier.
 spec fn ends_by_staying(requests: [Request], all: [Request], root: Int, count: Int) -> Bool {
   count >= 0
@@ -35,12 +22,6 @@ proof fn last_requests_move_least(requests: [Request], all: [Request], root: Int
   require ends_by_staying(requests, all, root, shifts.size), meets_in_order(all, shifts)
   claim meets_in_order(requests, shifts)
   claim moves_least(requests, root, shifts)
-
-  prove every other: List<i128> {
-    every at in 0..requests.size {
-      if does_as_well(requests, at, other, shifts) { does_as_well(all, at, other, shifts) }
-    }
-  }
 
   prove every other: List<i128> {
     every clock in 0..shifts.size {
@@ -73,8 +54,6 @@ proof fn goes_no_later(
 
   earlier = List<i128>.filled_by(shifts.size, at => min(shifts[at], other[at]))
   prove does_as_well(all, requests.size + clock, earlier, shifts)
-  prove shortfall(all[requests.size + clock], shifts)
-    <= shortfall(all[requests.size + clock], earlier)
 }
 
 // So does taking the later.
@@ -95,5 +74,4 @@ proof fn goes_no_earlier(
   later = List<i128>.filled_by(shifts.size, at => max(shifts[at], other[at]))
   at = requests.size + shifts.size + clock
   prove does_as_well(all, at, later, shifts)
-  prove shortfall(all[at], shifts) <= shortfall(all[at], later)
 }

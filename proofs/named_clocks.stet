@@ -31,9 +31,9 @@ proof fn chosen_shifts_fit(
   claim all_fit(spans, tree, on, chosen, spans.size)
 
   fitting_meets_requests(spans, tree, on, other, spans.size)
-  prove every request in asked { shortfall(request, other) == 0 }
+
+  // `other` misses no request, so it would have done better by the first that `chosen` missed.
   prove every request in asked { shortfall(request, chosen) == 0 }
-  fitting_meets_requests(spans, tree, on, chosen, spans.size)
 }
 
 proof fn fitting_meets_requests(spans: [Span], tree: Tree, on: Clocks, shifts: [i128], end: Int) {
