@@ -99,8 +99,8 @@ span's id.
 
 There's no limit on size or depth. A million spans take about half a second and 290 MB, input
 included. On 100 named clocks they take up to a second and a half, and 360 MB. 10,000 spans on 1,000
-clocks take under a second, or up to four if nearly all of them conflict. Beyond that, many clocks cost
-more: on 1,000, a million spans took 16 s, and 40,000 that nearly all conflict took 45 s.
+clocks take under a second, or up to four if nearly all of them conflict. Beyond that, many clocks
+cost more: on 1,000, a million spans took 16 s, and 40,000 that nearly all conflict took 45 s.
 
 ## How it decides
 1. **Correct the clocks.** If any span names one, see "With named clocks" below. Otherwise work from
