@@ -1,10 +1,16 @@
 # Notes
 
 ## Open questions
-None.
+1. **Who should get a short segment if the span before it has already ended?** The ticket on slivers
+   gives it to that span, which rule 5 forbids. None of its cases does this. Rule 5 is kept, so the
+   segment stays with its own span: a 0..50, b 50..53, c 53..100 is unchanged by a minimum of 5,
+   where the ticket's words give a 0..53. The cost is that short siblings with no gap between them
+   aren't folded, if they follow a span that has ended. Giving them to their parent would fold them
+   and keep rule 5, but the ticket doesn't ask for that.
 
 ## Rules that must always hold
-1. The timeline covers the root's duration exactly, with no gaps or overlaps.
+1. The timeline covers the root's duration exactly, with no gaps or overlaps. This and rules 2, 5
+   and 6 hold for a simplified analysis too.
 2. Work that wasn't awaited never gets the blame, and nor does anything inside it.
 3. A clock correction never changes an operation's duration. In a trace that names no clock, it
    never leaves one beginning further outside its parent than it was recorded.
@@ -20,6 +26,8 @@ None.
     root's clock never move.
 11. In such a trace, nothing moves if every crossing is plausible as recorded. Otherwise, if some
     shifts meet every crossing's requests, the chosen shifts do.
+12. When an analysis is simplified, time in a segment that's at least the minimum stays with its
+    span.
 
 ## Other rules
 - The root's own `is_awaited` is ignored, since it has no parent to wait for it.
@@ -33,3 +41,6 @@ None.
 - In the ranking, equal shares are in the order that their spans were listed.
 - If a trace has several faults, only one is reported. A fault in its shape comes first, then too
   many clocks, and then a fault in its times.
+- Simplifying gives a short segment to the span before it only if all of the segment is inside that
+  span's clipped times. Otherwise it stays whole with its own span, which can take the next ones.
+- Rule 8 is about the walk. A child that was followed can still be folded away, if it's short.
