@@ -12,6 +12,7 @@ import ./placement
 import ./report
 import ./shape
 import ./shares
+import ./slivers
 import ./span
 import ./tree { Tree, is_parent }
 import ./walk
@@ -177,4 +178,19 @@ pub fn Analysis.ranking(self) -> List<Share> {
   }
 
   shares.rank(@shares)
+}
+
+// Returns this analysis with its slivers folded away. Each segment that's shorter than `minimum`
+// goes to the span that by then has the time just before it, if that span was running throughout.
+// The shares follow the new timeline, and everything else stays as it was.
+pub fn Analysis.simplified(self, minimum: Int) -> Analysis {
+  // Only an analysis that was built or edited by hand can break this.
+  require slivers.is_timeline(@timeline, @placements.size)
+
+  timeline = slivers.fold(@timeline, @placements, minimum)
+  Analysis {
+    ..self,
+    shares: shares.add_up(timeline, @placements.size, proof_only(slivers.extent(@timeline))),
+    timeline,
+  }
 }

@@ -1,0 +1,114 @@
+// Tries folding the slivers out of a timeline.
+import critpath { Analysis, Interval, Span, analyze }
+
+fn root(start: Int = 0, end: Int = 100) -> Span { Span { id: "root", start, end } }
+
+fn child(id: Str, start: Int, end: Int, parent: Str = "root") -> Span {
+  Span { id, parent, start, end }
+}
+
+fn path(spans: [Span], analysis: Analysis) -> Text {
+  analysis.timeline
+    .map(segment => "{spans[segment.span].id} {segment.during.start}..{segment.during.end}")
+    .join(", ")
+}
+
+fn simple_path(spans: [Span], minimum: Int = 5) -> Text {
+  path(spans, analyze(spans).simplified(minimum))
+}
+
+test "a short segment goes to the span before it, and the shares and the ranking follow" {
+  spans = [root(), child("a", 10, 12), child("b", 40, 90)]
+  original = analyze(spans)
+  simple = original.simplified(5)
+  expect path(spans, simple) == "root 0..40, b 40..90, root 90..100"
+  expect simple.shares == [50, 0, 50]
+  expect simple.ranking().map(share => (share.span, share.fraction)) == [(0, 0.5), (2, 0.5)]
+  expect original == analyze(spans)
+}
+
+test "nothing changes if no segment is under the minimum" {
+  spans = [root(), child("a", 10, 12), child("b", 40, 90)]
+  original = analyze(spans)
+  expect path(spans, original) == "root 0..10, a 10..12, root 12..40, b 40..90, root 90..100"
+  expect original.simplified(each(2, 1, 0, -3, Int.min_value())) == original
+}
+
+test "a run of short segments all goes to one span" {
+  spans = [root(), child("a", 10, 12), child("b", 13, 15), child("c", 16, 19)]
+  expect simple_path(spans) == "root 0..100"
+  expect analyze(spans).simplified(5).ranking().map(share => share.span) == [0]
+}
+
+test "a sliver goes to whoever is before it, which can leave a parent with no share" {
+  outer: List<Span> = [root(), child("api", 20, 80)]
+  expect simple_path(outer + [child("q", 30, 33, "api")]) == "root 0..20, api 20..80, root 80..100"
+
+  spans = outer + [child("q", 23, 80, "api")]
+  expect simple_path(spans) == "root 0..23, q 23..80, root 80..100"
+  expect analyze(spans).simplified(5).shares == [43, 0, 57]
+}
+
+test "a segment is judged by its own length, and not by its span's share" {
+  spans = [root(), child("p", 10, 18), child("q", 13, 15, "p")]
+  expect analyze(spans).shares[1] == 6
+  expect simple_path(spans) == "root 0..100"
+}
+
+test "a sliver can go to a sibling that was still running" {
+  spans = [root(), child("a", 0, 54), child("b", 50, 53), child("c", 53, 100)]
+  expect path(spans, analyze(spans)) == "a 0..50, b 50..53, c 53..100"
+  expect simple_path(spans) == "a 0..53, c 53..100"
+}
+
+test "the first segment keeps its span, however short it is" {
+  expect simple_path([root(), child("a", 2, 100)]) == "root 0..2, a 2..100"
+  expect simple_path([root(0, 3)], Int.max_value()) == "root 0..3"
+  expect simple_path([root(7, 7)]) == ""
+}
+
+test "corrections, clips, placements and clocks stay as they were" {
+  spans = [
+    Span { ..root(), clock: "web" },
+    Span { ..child("q", 5000, 5003), clock: "db" },
+    Span { ..child("r", 5020, 5060), clock: "db" },
+    Span { ..child("mail", 90, 400), is_awaited: false },
+  ]
+
+  original = analyze(spans)
+  simple = original.simplified(5)
+  expect path(spans, simple) == "root 0..60, r 60..100"
+  expect simple.clocks.map(clock => (clock.name, clock.shift)) == [("web", 0), ("db", -4960)]
+  expect simple.corrections.map(moved => (moved.span, moved.shift)) == [(1, -4960), (2, -4960)]
+  expect simple.placements[1].clipped == Interval { start: 40, end: 43 }
+  expect simple.clips.map(clip => (clip.span, clip.lost)) == [(3, 300)]
+  expect simple.placements == original.placements
+}
+
+test "a sliver keeps its span if the one before it had ended, or ended partway through" {
+  spans = [root(), child("a", 0, each(50, 52)), child("b", 50, 53), child("c", 53, 100)]
+  expect simple_path(spans) == "a 0..50, b 50..53, c 53..100"
+  expect simple_path([root(), child("a", 0, 98)]) == "a 0..98, root 98..100"
+}
+
+test "a span that was clipped gets no sliver from after that" {
+  spans = [root(), child("api", 10, 98), child("slow", 20, 300, "api")]
+  expect simple_path(spans) == "root 0..10, api 10..20, slow 20..98, root 98..100"
+}
+
+test "a sliver that keeps its span can take the ones after it" {
+  spans = [root(), child("query", 0, 90), child("a", 91, 93), child("b", 93, 96)]
+  expect simple_path(spans) == "query 0..90, root 90..100"
+}
+
+test "short siblings with no gaps are only folded if they follow a span that's still running" {
+  lookups = [child("a", 50, 52), child("b", 52, 54)]
+  expect simple_path([root()] + lookups) == "root 0..100"
+  expect simple_path([root(), child("query", 0, 50)] + lookups)
+    == "query 0..50, a 50..52, b 52..54, root 54..100"
+}
+
+test "slivers can add up to the longest duration that there is" {
+  analysis = analyze([root(Int.min_value(), -1), child("a", -9, -5)])
+  expect analysis.simplified(Int.max_value()).shares == [Int.max_value(), 0]
+}
