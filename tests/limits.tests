@@ -37,6 +37,10 @@ fn expect_same_when_stretched(spans: [Span]) {
       == small.clocks.map(clock => (clock.name, scale * clock.shift))
     expect large.clips.map(clip => (clip.span, clip.lost))
       == small.clips.map(clip => (clip.span, scale * clip.lost))
+
+    minimum = min(length, 3)
+    expect large.simplified(scale * minimum).shares
+      == small.simplified(minimum).shares.map(time => scale * time)
   }
 }
 

@@ -1,6 +1,6 @@
 // Compares the package with a slow model, which tries shifts one by one and asks of each tick who
 // was to blame. It calls none of the package's code.
-import critpath { Problem, Span, analyze }
+import critpath { Analysis, Problem, Span, analyze }
 import random
 import ./clock_model { shifts_by_clock }
 
@@ -83,6 +83,37 @@ fn model_blame(spans: [Span], ticks: [List<Int>], at: Int) -> List<Int> {
   blame
 }
 
+// Returns who is to blame for each of the root's ticks, once the slivers have been folded away.
+fn model_simplified(ticks: [List<Int>], root: Int, blame: [Int], minimum: Int) -> List<Int> {
+  var simple = List<Int>()
+  for run in blame.chunks_by(span => span) {
+    before = simple.last() else run[0]
+    was_running = ticks[root][simple.size..][..run.size].all(tick => ticks[before].has(tick))
+    simple.grow_by(run.size, if run.size < minimum and was_running { before } else { run[0] })
+  }
+
+  simple
+}
+
+// Checks the timeline, the shares and the ranking against who is to blame for each tick.
+fn expect_blame(analysis: Analysis, blame: [Int], span_count: Size) {
+  expect analysis.timeline.map(segment => (Int(segment.span), segment.during.duration()))
+    == blame.chunks_by(span => span).map(run => (run[0], Int(run.size)))
+  expect analysis.shares == List.filled_by(span_count, at => Int(blame.count(span => span == at)))
+
+  var ranking = List<(Int, Int, F64)>()
+  for time in reverse 1..=blame.size {
+    for at in 0..span_count {
+      if blame.count(span => span == at) == time {
+        ranking.push((at, time, F64(time) / F64(blame.size)))
+      }
+    }
+  }
+
+  expect analysis.ranking().map(share => (Int(share.span), Int(share.time), share.fraction))
+    == ranking
+}
+
 fn expect_agreement(spans: [Span]) {
   root = spans.find_where(span => span.parent is none) else panic("there's no root")
   shifts = if spans.any(span => span.clock is not none) {
@@ -96,21 +127,14 @@ fn expect_agreement(spans: [Span]) {
 
   analysis = analyze(spans)
   expect analysis.placements.map(placed => placed.shift) == shifts
-  expect analysis.timeline.map(segment => (Int(segment.span), segment.during.duration()))
-    == blame.chunks_by(span => span).map(run => (run[0], Int(run.size)))
-  expect analysis.shares == List.filled_by(spans.size, at => Int(blame.count(span => span == at)))
+  expect_blame(analysis, blame, spans.size)
 
-  var ranking = List<(Int, Int, F64)>()
-  for time in reverse 1..=blame.size {
-    for at in 0..spans.size {
-      if blame.count(span => span == at) == time {
-        ranking.push((at, time, F64(time) / F64(blame.size)))
-      }
-    }
+  for minimum in [1, 2, 3, 6, Int.max_value()] {
+    simple = analysis.simplified(minimum)
+    expect_blame(simple, model_simplified(ticks, root, blame, minimum), spans.size)
+    expect Analysis { ..simple, timeline: analysis.timeline, shares: analysis.shares } == analysis
+    expect simple.timeline.first()?.during.start == ticks[root].first()
   }
-
-  expect analysis.ranking().map(share => (Int(share.span), Int(share.time), share.fraction))
-    == ranking
 
   var corrections = List<(Int, Int)>(), losses = List<(Int, Int)>(), clocks = List<(Text, Int)>()
   for at, span in spans {
