@@ -186,6 +186,40 @@ pub fn Analysis.ranking(self) -> List<Share> {
 pub fn Analysis.simplified(self, minimum: Int) -> Analysis {
   // Only an analysis that was built or edited by hand can break this.
   require slivers.is_timeline(@timeline, @placements.size)
+  claim terminates
+  claim slivers.is_timeline(result.timeline, result.placements.size)
+
+  // These two allow only one timeline.
+  claim walk.covers_exactly(result.timeline, slivers.extent(@timeline))
+  claim walk.is_merged(result.timeline) and every at, segment in @timeline {
+    slivers.blames(
+      result.timeline,
+      segment.during,
+      slivers.holder(@timeline, @placements, minimum, at),
+    )
+  }
+
+  // Time in a segment that's at least the minimum stays with its span.
+  claim every segment in @timeline {
+    if segment.during.end - segment.during.start >= minimum {
+      slivers.blames(result.timeline, segment.during, segment.span)
+    }
+  }
+
+  // Nobody new gets the blame, and nobody gets it for a time when they weren't running.
+  claim every segment in result.timeline {
+    any original in @timeline { original.span == segment.span }
+  }
+
+  claim if slivers.all_were_running(@timeline, @placements) {
+    slivers.all_were_running(result.timeline, @placements)
+  }
+
+  claim if minimum <= 1 and walk.is_merged(@timeline) { result.timeline == @timeline }
+  claim result.shares.size == @placements.size
+    and result.shares.sum() == slivers.extent(@timeline).duration()
+    and every at, time in result.shares { time == shares.time_blamed_on(result.timeline, at) }
+  claim result == Analysis { ..self, timeline: result.timeline, shares: result.shares }
 
   timeline = slivers.fold(@timeline, @placements, minimum)
   Analysis {

@@ -3,7 +3,7 @@ part proofs/named_clocks, proofs/overlaps
 
 import ./blame { Trace }
 import ./clocks { Clocks, are_few_enough, is_on_its_clock, names_a_clock }
-import ./critpath { Placement, Segment, Span, analyze }
+import ./critpath { Interval, Placement, Segment, Span, analyze }
 import ./crossings {
   all_plausible, crossed_from, end_requests, find_shifts, shift_of, start_requests,
 }
@@ -11,8 +11,9 @@ import ./placement { agrees_with, is_well_placed, total_shift }
 import ./report { was_corrected }
 import ./requests { meets_in_order, shortfall }
 import ./shape { is_one_tree }
+import ./slivers { all_were_running, is_timeline }
 import ./tree { Tree }
-import ./walk { follows_rule, is_inside_root, is_nested }
+import ./walk { covers_exactly, follows_rule, is_awaited_by_root, is_inside_root, is_nested }
 
 // If no child starts before its parent, and no awaited one ends after it, nothing is shifted.
 pub proof fn good_clocks_are_left_alone(spans: [Span]) {
@@ -222,4 +223,32 @@ pub spec fn is_nearest_overlap(trace: Trace, child: Int, next: Int) -> Bool {
         not moment - overlap <= trace.end(other) <= moment + overlap
       }
     }
+}
+
+// Whatever `analyze` returns can be simplified, and the rules that must always hold still do.
+pub proof fn simplifying_keeps_the_rules(spans: [Span], minimum: Int) {
+  claim if analyze(spans) returns analysis {
+    is_timeline(analysis.timeline, analysis.placements.size)
+  }
+
+  claim if analyze(spans) returns analysis and analysis.simplified(minimum) returns simple {
+    every root in spans {
+      if root.parent is none {
+        covers_exactly(simple.timeline, Interval { start: root.start, end: root.end })
+          and simple.shares.sum() == root.end - root.start
+      }
+    }
+  }
+
+  claim if analyze(spans) returns analysis and analysis.simplified(minimum) returns simple {
+    all_were_running(simple.timeline, analysis.placements)
+      and every segment in simple.timeline { is_awaited_by_root(spans, Tree(spans), segment.span) }
+  }
+}
+
+pub proof fn small_minimum_changes_nothing(spans: [Span], minimum: Int) {
+  require minimum <= 1
+  claim if analyze(spans) returns analysis and analysis.simplified(minimum) returns simple {
+    simple == analysis
+  }
 }
