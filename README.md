@@ -77,6 +77,41 @@ db moved -4890
 810..1000 sync
 ```
 
+## Folding slivers away
+Many quick calls make a timeline that's too fine to read. `simplified(minimum)` returns another
+analysis, in which each segment that's shorter than the minimum goes to the span before it, if that
+span was still running. The minimum is in the trace's own unit, and the original is left as it was.
+
+```stet
+import local/critpath { Span }
+
+fn main() {
+  var spans: List<Span> = [Span { id: "page", start: 0, end: 1000 }]
+  for n in 0..200 {
+    spans.push(Span { id: "lookup {n}", parent: "page", start: 2 * n + 1, end: 2 * n + 2 })
+  }
+
+  spans.push(Span { id: "query", parent: "page", start: 410, end: 990 })
+
+  analysis = critpath.analyze(spans)
+  simple = analysis.simplified(5)
+  Console.print("{analysis.timeline.size} segments became {simple.timeline.size}")
+  for segment in simple.timeline {
+    Console.print("{segment.during.start}..{segment.during.end} {spans[segment.span].id}")
+  }
+
+  for share in simple.ranking() { Console.print("{spans[share.span].id} took {share.time}") }
+}
+```
+```text
+403 segments became 3
+0..410 page
+410..990 query
+990..1000 page
+query took 580
+page took 420
+```
+
 ## What goes in and what comes out
 Spans can be listed in any order, and times are Ints in any one unit. An `Analysis` refers to each
 span by its position in your list, so you can keep names and other details in a list beside it.
@@ -90,6 +125,7 @@ span by its position in your list, so you can keep names and other details in a 
 | `clips` | Each span that was clipped, awaited or not, with the time that it `lost` |
 | `placements` | Each span's `shift`, and its `corrected` and `clipped` times |
 | `clocks` | Each named clock's `name` and `shift`, even if that's 0, in order of first mention |
+| `simplified(minimum)` | A copy with the slivers folded out of its timeline, shares and ranking |
 
 `analyze` fails with a `Problem` if the list isn't one tree (`no_root`, `second_root`,
 `duplicate_id`, `unknown_parent`, `own_ancestor`), if a span `ends_before_start`, or if a duration,
@@ -101,6 +137,7 @@ There's no limit on size or depth. A million spans take about half a second and 
 included. On 100 named clocks they take up to a second and a half, and 360 MB. 10,000 spans on 1,000
 clocks take under a second, or up to four if nearly all of them conflict. Beyond that, many clocks
 cost more: on 1,000, a million spans took 16 s, and 40,000 that nearly all conflict took 45 s.
+Simplifying two million segments takes under a tenth of a second.
 
 ## How it decides
 1. **Correct the clocks.** If any span names one, see "With named clocks" below. Otherwise work from
@@ -145,6 +182,16 @@ and only crossings decide the shifts.
 
 Whatever still sticks out, at either side, is clipped and reported.
 
+### When simplifying
+1. Take the segments earliest first. One is *short* if its length in the original timeline is under
+   the minimum. Any Int is accepted, and a minimum of 1 or less changes nothing.
+2. A short segment goes to the span that by then holds the time just before it, if all of the
+   segment is inside that span's clipped times. Any other segment keeps its span, as the first does.
+3. Neighbors that end up with the same span become one segment.
+
+The shares and the ranking follow the new timeline. Corrections, clips, placements and clocks stay
+as they were.
+
 ## Limits
 Times can't prove who waited for whom. A child that really ran alongside the next one can be blamed
 if it was over half done, and skew of half a child's length or more can still hide it.
@@ -181,6 +228,13 @@ A trace that names a clock has these limits instead:
 - **List order settles conflicts.** If timeouts or drift keep the requests from all being met, the
   same spans in another order can get other shifts.
 
+A simplified timeline can still have short segments, since nobody is blamed for a time when they
+weren't running. With a minimum of 5, a 0..50, b 50..53, c 53..100 stays as it is if a ended at 50.
+So does a whole row of short siblings with no gaps, if it follows a span that has ended.
+
+`simplified` panics if you've built or edited the analysis so that its timeline has a gap, an
+overlap, an empty segment or a span with no placement, or lasts longer than an Int can hold.
+
 ## What's proved
 For every list of spans, with times anywhere in an Int's range:
 
@@ -191,7 +245,7 @@ For every list of spans, with times anywhere in an Int's range:
   are from 0 to the largest Int.
 - A `Problem` is one that the list really has, and the span that it names is one at fault.
 
-Whenever it returns an analysis:
+Whenever `analyze` returns an analysis:
 
 - The timeline covers the root's duration exactly, with no gaps, overlaps or empty segments.
 - Each moment is blamed on the span that step 3 above gives, with NOTES.md's rules for ties and for
@@ -232,8 +286,21 @@ If it names any:
 - If some such shifts would meet every request, the chosen ones do.
 - `clocks` has each named clock once, with its shift, in order of first mention.
 
-The claims are on `analyze` and `ranking` in critpath.stet, on `find_shifts` in crossings.stet, and
-in proved.stet. Nothing in them is left to a check at run time.
+When that analysis is simplified, with any minimum:
+
+- `simplified` ends without a panic, and its result can be simplified again.
+- Each moment is blamed on the span that "When simplifying" gives, and neighboring segments have
+  different spans.
+- The timeline covers the root's duration exactly. Each share is that span's time in it, and they
+  add up to the root's duration. `ranking()` follows those shares as above.
+- Time in a segment that's at least the minimum stays with its span.
+- Work that wasn't awaited never gets the blame, and a span is only blamed for time inside its
+  clipped times. The other promises about who is blamed are only for the original.
+- Corrections, clips, placements and clocks are unchanged. A minimum of 1 or less changes nothing.
+
+The claims are on `analyze`, `ranking` and `simplified` in critpath.stet, on `find_shifts` in
+crossings.stet, and in proved.stet. Nothing in them is left to a check at run time. `simplified`
+does check the timeline that it's given, but one from `analyze` is proved to pass.
 
 **Where the proofs stop.** They show that the package follows "How it decides", and not that those
 rules find the true culprit (see Limits). They take Stet's standard library as given, including its
@@ -245,13 +312,14 @@ and then too many clocks.
 ## What's only tested
 - That the claims state the rules as they're meant. The whole analysis is also compared with a slow
   model, which shares nothing with the code or the claims, on random, crowded and small traces,
-  and on the first two with named clocks.
+  and on the first two with named clocks. So is each of those once it's simplified.
 - That stretching a trace to the limits of an Int stretches its answers in the same way. Refusals
   at those limits are also compared with a model that uses wider numbers.
 - That calls made one after another keep their shares when their clocks are slightly out, on
   simulated requests, even if the host that makes them is seconds out.
 - That a million spans can be analyzed and ranked, whether they're deep, wide, skewed or
-  overlapping, and that a cycle that long is refused.
+  overlapping, and that a cycle that long is refused. Simplifying them takes no longer than
+  analyzing them did.
 - That calls in a row to one named host keep their whole shares, on simulated requests.
 - That a million spans on 100 clocks, or 10,000 on 1,000, take only seconds, with conflicts,
   timeouts and drift.
