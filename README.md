@@ -245,22 +245,24 @@ For every list of spans, with times anywhere in an Int's range:
   are from 0 to the largest Int.
 - A `Problem` is one that the list really has, and the span that it names is one at fault.
 
-Whenever `analyze` returns an analysis:
+Whenever `analyze` returns an analysis, these hold. The rules about blame go by each span's
+corrected and clipped times.
 
 - The timeline covers the root's duration exactly, with no gaps, overlaps or empty segments.
-- Each moment is blamed on the span that step 3 above gives, with NOTES.md's rules for ties and for
-  children that take no time. Neighboring segments have different spans, so only one timeline fits.
-- Work that wasn't awaited never gets the blame, and nor does anything inside it.
-- A span is only blamed for time inside its clipped times, and never for the moment just before one
-  of its awaited children finished, unless that child took no time.
-- Say that a span's first moment is blamed on it or on something inside it, and an awaited sibling
-  runs into it by under half the sibling's length. Then the segment before goes to that sibling or
-  to something inside it, unless another awaited sibling ended at least as near.
-- An overlap doesn't hand a child's delay to its parent. If an awaited child that took any time was
-  over half done by the end of one of its parent's segments, that segment only reaches back to the
-  end of a child that ended at least as near.
+- Each moment is blamed on the span that the walk in "How it decides" gives, with NOTES.md's rules
+  for ties and for children that take no time. Neighboring segments have different spans.
+- Work that wasn't awaited never gets the blame, and nor does anything inside it. The root always
+  counts as awaited.
+- A span is only blamed for time inside its clipped times. It's never blamed for the moment just
+  before one of its awaited children finished, unless that child took no time.
+- Say that a and b are awaited siblings, and a runs past b's start by under half of a's length. If
+  b's first moment is blamed on b, then the moment before is blamed on a, unless another awaited
+  sibling ended at least as near to b's start. Here, blame on a span includes anything inside it.
+- If an awaited child is over half done but still running when one of its parent's segments ends,
+  that segment is no longer than the time that the child had left.
 - A correction never changes a span's duration.
-- If no child begins before its parent and no awaited one ends after it, nothing moves.
+- If, as recorded, no child begins before its parent and no awaited one ends after it, nothing
+  moves.
 - Each span is clipped to exactly the part that's inside its clipped parent. Every clip and every
   correction is reported once with its amount, in the order of your list, and nothing else is.
 - Each of `shares` is that span's time in the timeline, and they add up to the root's duration.
@@ -269,21 +271,21 @@ Whenever `analyze` returns an analysis:
 
 If the trace names no clock:
 
-- No child is left beginning before its parent, and an awaited child that's short enough is inside
-  it.
-- Each span moves by exactly the amount that step 1 above gives. One that's on neither its
-  parent's clock nor the root's stops at its parent's edge, and goes no further in.
-- If an awaited child fits in its parent, no other place there would put it nearer to one of those
-  two clocks.
+- Each span moves by exactly the amount that step 1 of "How it decides" gives.
+- Once it's moved, no child begins before its parent, and an awaited child that's short enough is
+  inside it.
+- A child either moves with its parent, keeps its recorded times, or stops at its parent's edge.
+- An awaited child that fits in its parent moves as little as it can to be inside. That's measured
+  from its recorded times, or from where moving with its parent would put it, whichever is nearer.
 - A correction never leaves a child beginning further outside its parent than it was recorded.
 - A child that was recorded inside its parent moves just as its parent does.
 
 If it names any:
 
 - All spans on one clock move by the same amount, and those on the root's clock never move.
-- The shifts follow the four rules for named clocks. Where those compare choices, that's against
-  every other choice of shifts that fit in 128 bits.
-- If some such shifts would meet every request, the chosen ones do.
+- The shifts follow the four rules in "With named clocks".
+- If some shifts would put every crossing in its place, the chosen ones do. In its place, it doesn't
+  begin before its parent, or end after it if it was awaited.
 - `clocks` has each named clock once, with its shift, in order of first mention.
 
 When that analysis is simplified, with any minimum:
@@ -302,12 +304,19 @@ The claims are on `analyze`, `ranking` and `simplified` in critpath.stet, on `fi
 crossings.stet, and in proved.stet. Nothing in them is left to a check at run time. `simplified`
 does check the timeline that it's given, but one from `analyze` is proved to pass.
 
-**Where the proofs stop.** They show that the package follows "How it decides", and not that those
-rules find the true culprit (see Limits). They take Stet's standard library as given, including its
-maps and sorts. They don't bound time or memory, so running out of memory isn't ruled out. A
-`fraction` is the floating-point quotient, so the fractions may not add up to exactly 1. If a trace
-has several faults, they don't say which is reported, except that a fault in its shape comes first,
-and then too many clocks.
+**Where the proofs stop.**
+
+- They show that the package follows "How it decides", and not that those rules find the true
+  culprit (see Limits).
+- They don't promise that a child keeps its blame despite a small overlap, if a sibling ended
+  nearer. With a 0..901, c 400..900 and b 900..1000, a gets none, and its parent gets 0..400.
+- They don't bound time or memory. A million spans on 1,000 drifting clocks took about 8 minutes,
+  and running out of memory isn't ruled out.
+- They take Stet's standard library as given, including its maps and sorts.
+- They compare the named clocks' shifts with every other choice that fits in 128 bits.
+- A `fraction` is the floating-point quotient, so the fractions may not add up to exactly 1.
+- If a trace has several faults, they don't say which is reported, except that a fault in its shape
+  comes first, and then too many clocks.
 
 ## What's only tested
 - That the claims state the rules as they're meant. The whole analysis is also compared with a slow
