@@ -86,3 +86,69 @@ root is 0..1000 unless it says otherwise, and other spans are its awaited childr
    skewed host with no name, at 5000..5290, 5300..5590 and 5600..5890, two get no blame. Once the
    root names a clock, an unnamed child at 5000..5900 is clipped away whole. In a root of 0..100,
    one tick takes a child's share from 100 to 10.
+
+## 2027-01-07, second review, at 5c2ecf8
+One new bug, which stops some importers from releasing. No wrong answer or panic was found. The
+bug and the six items above are still open, since no code has changed.
+
+### What was tried
+This looked where the first review didn't, through separate programs that added the package.
+
+- Releasing the package, and programs that import it, with and without Stet's lines against panics.
+  Wrappers for C, JavaScript and Wasm build, but weren't run. One for Python can't export `Span`.
+- 20,000 generated traces, analyzed by parallel tasks and then one by one, moved to nanoseconds
+  since 1970, simplified twice, and simplified with the timeline's ends cut off. All were
+  consistent.
+- Eight shapes of calls between drifting hosts, such as tiers, queues and all-to-all, each listed in
+  five orders. 10,000 spans on 1,000 clocks, and a million on 100, took 2.5 s at most. A million
+  took 15 s on 300 clocks, and 17 s on 500.
+- A million spans with hex, UUID, long look-alike and non-ASCII ids, as a pool of workers, a fan and
+  a comb. Each took under 0.7 s.
+- Spans that began early, never finished or took no time, and a rising minimum on 1,500 traces.
+
+### Bug: a program that rules out panics can't be released if it calls `simplified`
+**Input.** Run `stet new app tool empty`, add the package as README.md says, and run `stet release`
+with this as src/main.stet. Its first line is the one that Stet's guide advises wherever a crash
+would be costly.
+
+```stet
+must only panic explicitly
+
+import local/critpath { Span }
+
+fn main() {
+  analysis = critpath.analyze([Span { id: "page", start: 0, end: 100 }])
+  Console.print("{analysis.simplified(5).timeline.size}")
+}
+```
+
+**Right answer.** It's released. The package is for other programs to import, and README.md says
+that an analysis from `analyze` is proved to pass the check in `simplified`.
+
+**What happened.** `stet run` prints 1, but the release fails at the call: "Can't prove
+`is_timeline(analysis.timeline, analysis.placements.size)`, which `analysis.simplified` requires".
+The caller can't test that first, since `is_timeline` is private, and writing out the same test
+didn't help. Without `.simplified(5)`, the program is released.
+
+With `must not panic` as the first line, `analyze` alone fails the release: "`analyze` may panic",
+at clocks.stet:119 "and 62 other places". README.md says that it's proved not to, and the package's
+own release passes. This second failure may be the toolchain's doing.
+
+### For the owner to decide
+These follow the written rules, so they aren't counted as bugs. The numbers go on from those above.
+
+7. **One early span can wipe out all of a named host's blame.** The root is 0..1000 [web], with a
+   0..400 and b 400..1000, both [db]. Add an unawaited span at -5000..-4990 [db], such as the
+   opening of a pooled connection. Now db moves by 5000, a and b are clipped away whole, and the
+   root gets everything, though every clock is right. Listing that span first or last makes no
+   difference. With no clocks named, only it moves, and a and b keep their shares. "Limits" warns
+   that a timeout can pull a clock early, but not that one start can push it late, by any amount.
+8. **The gap after a long call isn't folded.** In a root of 0..2200, take 200 calls of 10 each, at
+   0..10, 11..21 and so on. A minimum of 5 leaves all 400 segments, and half of them are one tick
+   long. The ticket's words give 200. This is NOTES.md's open question, but the cost that it names
+   is only siblings with no gap. Its other option, giving a sliver to the parent, wouldn't fold
+   these, since they're the parent's already.
+9. **Marking unfinished work with the largest Int works only until a clock is slow.** The root is
+   1000..2000, with api 1000..1900, and inside api an unawaited job from 1500 to the largest Int.
+   That's accepted, and the job is clipped. If api is recorded from 999, the whole trace is refused
+   as `out_of_range`. README.md doesn't say how to pass in a span that hasn't ended.
