@@ -153,3 +153,57 @@ test "a span's bad times are refused, and not blamed on another span that they w
   expect analyze(spans + [child("b", "a", 50 - high, -high, "web")]) fails :ends_before_start("b")
   expect analyze(spans + [child("b", "a", -high, high, "x")]) fails :out_of_range("b")
 }
+
+test "an early span that wasn't awaited doesn't move the rest of its clock" {
+  spans: List<Span> = [
+    root(0, 1000, "web"),
+    child("a", "root", 0, 400, "db"),
+    child("b", "root", 400, 1000, "db"),
+  ]
+  pooled = spans + [background("connection", "root", -5000, -4990, "db")]
+  expect clocks(pooled) == "web 0, db 0" and corrections(pooled) == ""
+  expect path(pooled) == "a 0..400, b 400..1000"
+  expect clips(pooled) == "connection 10"
+
+  // One that was awaited still does, as README.md warns.
+  expect clocks(spans + [child("connection", "root", -5000, -4990, "db")]) == "web 0, db 5000"
+}
+
+test "an awaited call is background too, if it's inside work that wasn't awaited" {
+  spans = [
+    root(0, 1000, "web"),
+    child("a", "root", 0, 400),
+    child("q", "root", 400, 1000, "db"),
+    background("job", "root", 1000, 2000),
+    child("call", "job", 1500, 2400, "db"),
+  ]
+
+  expect clocks(spans) == "web 0, db 0"
+  expect path(spans) == "a 0..400, q 400..1000"
+  expect clips(spans) == "job 1000, call 900"
+}
+
+test "implausible background work doesn't make a timeout pull its clock early" {
+  spans = [
+    root(0, 1000, "web"),
+    child("a", "root", 0, 700),
+    child("slow", "root", 700, 2000, "db"),
+    background("log", "root", -1, 10, "logs"),
+  ]
+
+  expect clocks(spans) == "web 0, db 0, logs 1" and corrections(spans) == "log 1"
+  expect path(spans) == "a 0..700, slow 700..1000"
+  expect clips(spans) == "slow 1000"
+}
+
+test "a clock that only has background work moves, so that its parent's needn't" {
+  spans = [
+    root(0, 1000, "web"),
+    child("api", "root", 5000, 5900, "app"),
+    background("mail", "api", 20, 60, "smtp"),
+  ]
+
+  expect clocks(spans) == "web 0, app -4900, smtp 80"
+  expect path(spans) == "root 0..100, api 100..1000"
+  expect clips(spans) == ""
+}
