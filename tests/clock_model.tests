@@ -62,10 +62,16 @@ fn is_plausible(child: Span, parent: Span) -> Bool {
   parent.start <= child.start and child.end <= parent.end
 }
 
-// Returns each span's shift.
-pub fn shifts_by_clock(spans: [Span]) -> List<i128> {
+pub fn is_background(spans: [Span], span: Span) -> Bool {
+  parent = parent_of(spans, span) else return false
+  not span.is_awaited or is_background(spans, parent)
+}
+
+// Applies the four rules to the crossings among `children`, with some clocks held where they are.
+// Returns a shift for each child's clock.
+fn apply_rules(spans: [Span], children: [Span], held: Map<Text?, i128>) -> Map<Text?, i128> {
   var starts = List<Limit>(), ends = List<Limit>(), is_skewed = false, root_clock: Text? = none
-  for span in spans {
+  for span in children {
     own = clock_of(spans, span)
     parent = parent_of(spans, span) else {
       root_clock = own
@@ -81,10 +87,17 @@ pub fn shifts_by_clock(spans: [Span]) -> List<i128> {
     }
   }
 
-  if not is_skewed { return spans.map(_ => i128(0)) }
+  clocks = Set.of(children.map(span => clock_of(spans, span))).keys()
+  if not is_skewed {
+    return Map.of(clocks, clock => (clock, held.get(clock) else i128(0)))
+  }
 
-  clocks = Set.of(spans.map(span => clock_of(spans, span))).keys()
   var limits = List<Limit>(), shifts = Map<Text?, i128>()
+  for clock, shift in held {
+    limits.push(Limit { early: clock, first: 0, late: root_clock, second: shift })
+    limits.push(Limit { early: root_clock, first: shift, late: clock, second: 0 })
+  }
+
   for limit in starts + ends { _ = impose(edit limits, limit, clocks.size) }
   for clock in clocks {
     no_later = Limit { early: clock, first: 0, late: root_clock, second: 0 }
@@ -96,5 +109,12 @@ pub fn shifts_by_clock(spans: [Span]) -> List<i128> {
     shifts[clock] -= impose(edit limits, no_earlier, clocks.size)
   }
 
+  shifts
+}
+
+// Returns each span's shift.
+pub fn shifts_by_clock(spans: [Span]) -> List<i128> {
+  settled = apply_rules(spans, spans.filter(span => not is_background(spans, span)), Map())
+  shifts = apply_rules(spans, spans, settled)
   spans.map(span => shifts[clock_of(spans, span)])
 }
