@@ -7,6 +7,10 @@
    where the ticket's words give a 0..53. The cost is that short siblings with no gap between them
    aren't folded, if they follow a span that has ended. Giving them to their parent would fold them
    and keep rule 5, but the ticket doesn't ask for that.
+2. **In the second step for named clocks, should "plausible" go by the recorded times?** The ticket
+   applies the same four rules again, and the first says "as recorded", so it does. Once any clock
+   has moved in the first step, a background call that timed out therefore pulls its own clock
+   early, even if it's plausible where the held clocks put it. No blame depends on this.
 
 ## Rules that must always hold
 1. The timeline covers the root's duration exactly, with no gaps or overlaps. This and rules 2, 5
@@ -24,10 +28,13 @@
    trace names at most 1,000 clocks.
 10. In a trace that names a clock, all spans on one clock move by the same amount, and those on the
     root's clock never move.
-11. In such a trace, nothing moves if every crossing is plausible as recorded. Otherwise, if some
-    shifts meet every crossing's requests, the chosen shifts do.
+11. In such a trace, nothing moves if every crossing is plausible as recorded. In each of the two
+    steps, if some shifts meet the requests of all of its crossings, the chosen shifts do. The
+    second step can only choose among those that leave the first step's clocks where they are.
 12. When an analysis is simplified, time in a segment that's at least the minimum stays with its
     span.
+13. Changing the times of background work never changes the timeline or the shares, so long as the
+    trace is still accepted. A span is background if it, or any span above it, wasn't awaited.
 
 ## Other rules
 - The root's own `is_awaited` is ignored, since it has no parent to wait for it.

@@ -168,7 +168,12 @@ Simplifying two million segments takes under a tenth of a second.
 Once any span names a clock, these rules replace step 1. Names are compared exactly. A span that
 names none is on its parent's clock, and a root that names none has a clock of its own. Each clock
 gets one shift, and the root's is 0. A *crossing* is a child on a different clock from its parent,
-and only crossings decide the shifts.
+and only crossings decide the shifts. A span is *background* if it, or any span above it, wasn't
+awaited. The root never is.
+
+The four rules below are applied in two steps. The first takes just the crossings whose child isn't
+background, and settles each clock that has any span which isn't. The second takes all the
+crossings, with those clocks held where they are, and settles the other clocks.
 
 1. If every crossing is plausible by the table above, with it and its parent as recorded, nothing
    moves.
@@ -223,8 +228,11 @@ A trace that names a clock has these limits instead:
 
 - **An unnamed span's own skew isn't corrected.** It moves with its parent, and is clipped if it
   sticks out. So name every span that another host recorded.
-- **A timeout can pull its clock early.** Once any crossing is implausible, an awaited one that
-  really outlived its parent asks to end inside it, and everything on its clock moves too.
+- **A timeout can pull its clock early.** Once any crossing in its step is implausible, an awaited
+  one that really outlived its parent asks to end inside it, and everything on its clock moves too.
+- **One awaited span that begins too early can push its whole clock late,** by any amount. In a root
+  of 0..1000, one at -5000..-4990 moves its host by 5000, and the host's other calls are clipped
+  away with their blame. If nobody waited for it, mark it so, and it's only clipped itself.
 - **List order settles conflicts.** If timeouts or drift keep the requests from all being met, the
   same spans in another order can get other shifts.
 
@@ -283,9 +291,11 @@ If the trace names no clock:
 If it names any:
 
 - All spans on one clock move by the same amount, and those on the root's clock never move.
-- The shifts follow the four rules in "With named clocks".
-- If some shifts would put every crossing in its place, the chosen ones do. In its place, it doesn't
-  begin before its parent, or end after it if it was awaited.
+- The shifts follow the two steps and four rules in "With named clocks".
+- If some shifts would put every crossing that isn't background in its place, the chosen ones do. In
+  its place, it doesn't begin before its parent, or end after it if it was awaited.
+- If some shifts would put all the crossings in their places, without moving a clock that the first
+  step settled, the chosen ones do.
 - `clocks` has each named clock once, with its shift, in order of first mention.
 
 When that analysis is simplified, with any minimum:

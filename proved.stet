@@ -1,19 +1,21 @@
 // Laws about whole traces, which follow from the claims on `analyze`. Users can't import this file.
 part proofs/named_clocks, proofs/overlaps
 
+import ./background { is_awaited_by_root }
 import ./blame { Trace }
 import ./clocks { Clocks, are_few_enough, is_on_its_clock, names_a_clock }
 import ./critpath { Interval, Placement, Segment, Span, analyze }
 import ./crossings {
-  all_plausible, crossed_from, end_requests, find_shifts, shift_of, start_requests,
+  Step, all_plausible, all_requests, end_requests, find_shifts, follow_rules, has_usable_shifts,
+  heard_from, seems_right, is_first_step, is_second_step, settled_clocks, shift_of, start_requests,
 }
 import ./placement { agrees_with, is_well_placed, total_shift }
 import ./report { was_corrected }
-import ./requests { meets_in_order, shortfall }
+import ./requests { Request, is_no_worse, keeps_held, meets_in_order, shortfall }
 import ./shape { is_one_tree }
 import ./slivers { all_were_running, is_timeline }
 import ./tree { Tree }
-import ./walk { covers_exactly, follows_rule, is_awaited_by_root, is_inside_root, is_nested }
+import ./walk { covers_exactly, follows_rule, is_inside_root, is_nested }
 
 // If no child starts before its parent, and no awaited one ends after it, nothing is shifted.
 pub proof fn good_clocks_are_left_alone(spans: [Span]) {
@@ -40,13 +42,13 @@ pub proof fn good_clocks_are_left_alone(spans: [Span]) {
 pub proof fn good_traces_are_accepted(spans: [Span]) {
   require is_one_tree(spans), all_agree(spans), are_few_enough(spans)
   require every span in spans { 0 <= span.end - span.start <= Int.max_value() }
-  claim analyze(spans) succeeds
+  claim analyze(spans) never fails
 
   prove every at in 0..spans.size { total_shift(spans, Tree(spans), at) == 0 } by {
     needs_no_shift(spans, Tree(spans), at)
   }
 
-  prove all_plausible(spans, Tree(spans), Clocks(spans, Tree(spans)))
+  prove all_plausible(spans, Tree(spans), Clocks(spans, Tree(spans)), :everything)
 }
 
 pub spec fn all_agree(spans: [Span]) -> Bool {
@@ -115,24 +117,16 @@ pub spec fn clock_of(spans: [Span], tree: Tree, at: Int) -> Text? {
   clock_of(spans, tree, parent)
 }
 
-// Nobody is cut short by a poor choice of shifts. If any would put every crossing in its place,
-// then so do the ones that are chosen.
-pub proof fn crossings_fit_if_they_can(spans: [Span], other: List<i128>) {
+// Nobody is cut short by a poor choice of shifts. If any would put every crossing of the foreground
+// in its place, then so do the ones that are chosen, whatever the background asks.
+pub proof fn foreground_fits_if_it_can(spans: [Span], other: List<i128>) {
   require names_a_clock(spans)
   claim if analyze(spans) returns analysis {
     tree = Tree(spans)
     on = Clocks(spans, tree)
-    if other.size == analysis.clocks.size + 1 and all_fit(spans, tree, on, other, spans.size) {
-      every at, child in spans {
-        if crossed_from(tree, on, at) is some(parent) {
-          fits(
-            child,
-            analysis.placements[at].shift,
-            spans[parent],
-            analysis.placements[parent].shift,
-          )
-        }
-      }
+    if other.size == analysis.clocks.size + 1
+        and all_fit(spans, tree, on, :foreground, other, spans.size) {
+      are_in_place(spans, tree, on, :foreground, analysis.placements)
     }
   }
 
@@ -140,17 +134,61 @@ pub proof fn crossings_fit_if_they_can(spans: [Span], other: List<i128>) {
     tree = Tree(spans)
     on = Clocks(spans, tree)
     if other.size == analysis.clocks.size + 1
-        and all_fit(spans, tree, on, other, spans.size)
-        and not all_plausible(spans, tree, on) {
-      chosen_shifts_fit(spans, tree, on, other, find_shifts(spans, tree, on))
+        and all_fit(spans, tree, on, :foreground, other, spans.size) {
+      first_step_fits(spans, tree, on, other, find_shifts(spans, tree, on))
     }
   }
 }
 
-// Says that these shifts, one for each clock, put each crossing before `end` in its place.
-pub spec fn all_fit(spans: [Span], tree: Tree, on: Clocks, shifts: [i128], end: Int) -> Bool {
+// The same goes for all the crossings, if those shifts leave the foreground where it was put.
+pub proof fn crossings_fit_if_they_can(spans: [Span], other: List<i128>) {
+  require names_a_clock(spans)
+  claim if analyze(spans) returns analysis {
+    tree = Tree(spans)
+    on = Clocks(spans, tree)
+    if keeps_held(settled_clocks(spans, tree, on), find_shifts(spans, tree, on), other)
+        and all_fit(spans, tree, on, :everything, other, spans.size) {
+      are_in_place(spans, tree, on, :everything, analysis.placements)
+    }
+  }
+
+  if analyze(spans) returns _ {
+    tree = Tree(spans)
+    on = Clocks(spans, tree)
+    if keeps_held(settled_clocks(spans, tree, on), find_shifts(spans, tree, on), other)
+        and all_fit(spans, tree, on, :everything, other, spans.size) {
+      second_step_fits(spans, tree, on, other, find_shifts(spans, tree, on))
+    }
+  }
+}
+
+// Says that each of a step's crossings ended up in its place.
+pub spec fn are_in_place(
+  spans: [Span],
+  tree: Tree,
+  on: Clocks,
+  step: Step,
+  placements: [Placement],
+) -> Bool {
+  spans.size == tree.parents.size == placements.size and every at, child in spans {
+    if heard_from(spans, tree, on, step, at) is some(parent) {
+      fits(child, placements[at].shift, spans[parent], placements[parent].shift)
+    }
+  }
+}
+
+// Says that these shifts, one for each clock, put each of a step's crossings before `end` in its
+// place.
+pub spec fn all_fit(
+  spans: [Span],
+  tree: Tree,
+  on: Clocks,
+  step: Step,
+  shifts: [i128],
+  end: Int,
+) -> Bool {
   end <= spans.size == tree.parents.size and every at in 0..end {
-    if crossed_from(tree, on, at) is some(parent) {
+    if heard_from(spans, tree, on, step, at) is some(parent) {
       fits(spans[at], shift_of(on, shifts, at), spans[parent], shift_of(on, shifts, parent))
     }
   }

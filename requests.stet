@@ -1,11 +1,11 @@
 // Chooses a shift for each clock, given requests about the differences between those shifts.
-part proofs/least_moves
+part proofs/held_clocks, proofs/least_moves
 
 import ./solver { grant_all }
 import ./span { max_clocks }
 
-// No two times are further apart than this.
-pub const max_gap = i128(1) << 64
+// No two times are further apart than this, even once one of them has been moved by an Int.
+pub const max_gap = i128(1) << 65
 
 // Asks that the shift of clock `to`, less that of clock `from`, be at least `gap`.
 pub data Request { from: Size, to: Size, gap: i128 } where -max_gap <= gap <= max_gap
@@ -75,4 +75,85 @@ pub fn choose_shifts(requests: [Request], clock_count: Size, root: Size) -> List
   shifts = found.map(shift => shift - found[root])
   proof last_requests_move_least(requests, all, root, shifts)
   shifts
+}
+
+// Says that `shifts` leaves each clock that's held where `first` put it.
+pub spec fn keeps_held(is_held: [Bool], first: [i128], shifts: [i128]) -> Bool {
+  is_held.size == first.size == shifts.size and every clock, shift in shifts {
+    if is_held[clock] { shift == first[clock] }
+  }
+}
+
+// Says what `meets_in_order` and `moves_least` do, but only of the shifts that leave the held
+// clocks where these have them.
+pub spec fn is_best_around(requests: [Request], is_held: [Bool], shifts: [i128]) -> Bool {
+  every other: List<i128> {
+    if keeps_held(is_held, shifts, other) { is_no_worse(requests, shifts, other) }
+  }
+}
+
+// Says that `other` comes no nearer to meeting a request, except at the cost of an earlier one, and
+// that if it does as well by them all, it moves the clocks no less.
+pub spec fn is_no_worse(requests: [Request], shifts: [i128], other: [i128]) -> Bool {
+  (every at, request in requests {
+    if does_as_well(requests, at, other, shifts) {
+      shortfall(request, shifts) <= shortfall(request, other)
+    }
+  })
+    and if does_as_well(requests, requests.size, other, shifts) {
+      is_no_later(shifts, other)
+        and if is_no_later(other, shifts) {
+          every clock, shift in shifts { other[clock] <= shift }
+        }
+    }
+}
+
+// Chooses shifts as `choose_shifts` does, but with some clocks held where `first` put them.
+pub fn choose_around(requests: [Request], is_held: [Bool], first: [Int], root: Size) -> List<i128> {
+  proved require is_held.size == first.size
+    and root < first.size <= max_clocks + 1
+    and is_held[root]
+    and first[root] == 0
+  proved require every request in requests {
+    request.from < first.size and request.to < first.size and request.is_between_times()
+  }
+
+  claim result.size == first.size
+  claim every clock, shift in result {
+    if is_held[clock] { shift == first[clock] }
+  }
+
+  claim is_best_around(requests, is_held, result)
+
+  merged = requests.map(request => request.merged(is_held, first, root))
+  found = choose_shifts(merged, first.size, root)
+  shifts = List.filled_by(first.size, clock => if is_held[clock] {
+    i128(first[clock])
+  } else {
+    found[clock]
+  })
+
+  prove every other: List<i128> {
+    if keeps_held(is_held, shifts, other) { is_no_worse(requests, shifts, other) }
+  } by {
+    merging_keeps_the_best(requests, merged, is_held, root, found, shifts, other)
+  }
+
+  shifts
+}
+
+// Says that the gap is one that two times can have.
+pub spec fn Request.is_between_times(self) -> Bool { -(1 << 64) <= @gap <= 1 << 64 }
+
+// A held clock is a known distance from the root's, so this asks the same of the root's instead.
+fn Request.merged(self, is_held: [Bool], first: [Int], root: Size) -> Request {
+  proved require @from < is_held.size == first.size and @to < first.size and @is_between_times()
+
+  match (is_held[@from], is_held[@to]) {
+    (false, false) => self
+    (true, false) => Request { from: root, to: @to, gap: @gap + first[@from] }
+    (false, true) => Request { from: @from, to: root, gap: @gap - first[@to] }
+    // No choice can change how near this one comes, so it asks for nothing.
+    (true, true) => Request { from: root, to: root, gap: 0 }
+  }
 }

@@ -1,6 +1,7 @@
 // Walks backward from the root's finish, to find who was responsible for each moment.
 part proofs/course
 
+import ./background { is_awaited_by_root }
 import ./blame { Trace }
 import ./interval { Interval }
 import ./placement { Placement }
@@ -31,15 +32,6 @@ pub spec fn covers_exactly(timeline: [Segment], whole: Interval) -> Bool {
       timeline[0].during.start == whole.start
         and timeline[timeline.size - 1].during.end == whole.end
     }
-}
-
-// Says that every span on the way down from the root to this one was awaited.
-pub spec fn is_awaited_by_root(spans: [Span], tree: Tree, at: Int) -> Bool {
-  decreases tree.depths.get(at) else 0
-
-  if not (0 <= at < spans.size and at < tree.parents.size) { return false }
-  parent = tree.parents[at] else return true
-  spans[at].is_awaited and is_awaited_by_root(spans, tree, parent)
 }
 
 // Says that this span is an awaited child of `parent` that took some time.

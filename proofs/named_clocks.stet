@@ -15,32 +15,69 @@ proof fn has_its_number(spans: [Span], tree: Tree, on: Clocks, at: Int) {
   if tree.parents[at] is some(parent) { has_its_number(spans, tree, on, parent) }
 }
 
-proof fn chosen_shifts_fit(
+proof fn first_step_fits(spans: [Span], tree: Tree, on: Clocks, other: List<i128>, chosen: [i128]) {
+  spec asked = all_requests(spans, tree, on, :foreground)
+
+  require other.size == on.named.size + 1, follow_rules(spans, tree, on, chosen)
+  require all_fit(spans, tree, on, :foreground, other, spans.size)
+
+  claim all_fit(spans, tree, on, :foreground, chosen, spans.size)
+
+  fitting_meets_requests(spans, tree, on, :foreground, other, spans.size)
+  prove every first: List<i128> {
+    if is_first_step(spans, tree, on, first) {
+      all_fit(spans, tree, on, :foreground, first, spans.size)
+    }
+  } by {
+    if is_first_step(spans, tree, on, first) and not all_plausible(spans, tree, on, :foreground) {
+      // `other` misses no request, so it would have done better by the first that `first` missed.
+      prove every request in asked { shortfall(request, first) == 0 }
+      fitting_meets_requests(spans, tree, on, :foreground, first, spans.size)
+    }
+  }
+}
+
+proof fn second_step_fits(
   spans: [Span],
   tree: Tree,
   on: Clocks,
   other: List<i128>,
   chosen: [i128],
 ) {
-  spec asked =
-    start_requests(spans, tree, on, spans.size) + end_requests(spans, tree, on, spans.size)
+  spec asked = all_requests(spans, tree, on, :everything)
 
-  require other.size == chosen.size == on.named.size + 1
-  require all_fit(spans, tree, on, other, spans.size), meets_in_order(asked, chosen)
+  require follow_rules(spans, tree, on, chosen), has_usable_shifts(spans, on, chosen)
+  require keeps_held(settled_clocks(spans, tree, on), chosen, other)
+  require all_fit(spans, tree, on, :everything, other, spans.size)
 
-  claim all_fit(spans, tree, on, chosen, spans.size)
+  claim all_fit(spans, tree, on, :everything, chosen, spans.size)
 
-  fitting_meets_requests(spans, tree, on, other, spans.size)
-
-  // `other` misses no request, so it would have done better by the first that `chosen` missed.
-  prove every request in asked { shortfall(request, chosen) == 0 }
+  fitting_meets_requests(spans, tree, on, :everything, other, spans.size)
+  if not all_plausible(spans, tree, on, :everything) {
+    prove is_no_worse(asked, chosen, other)
+    prove every request in asked { shortfall(request, chosen) == 0 }
+    fitting_meets_requests(spans, tree, on, :everything, chosen, spans.size)
+  }
 }
 
-proof fn fitting_meets_requests(spans: [Span], tree: Tree, on: Clocks, shifts: [i128], end: Int) {
+proof fn fitting_meets_requests(
+  spans: [Span],
+  tree: Tree,
+  on: Clocks,
+  step: Step,
+  shifts: [i128],
+  end: Int,
+) {
   require 0 <= end <= spans.size == tree.parents.size, shifts.size == on.named.size + 1
-  claim all_fit(spans, tree, on, shifts, end)
-    == ((every request in start_requests(spans, tree, on, end) { shortfall(request, shifts) == 0 })
-      and every request in end_requests(spans, tree, on, end) { shortfall(request, shifts) == 0 })
+  claim all_fit(spans, tree, on, step, shifts, end)
+    == ((every request in start_requests(spans, tree, on, step, end) {
+      shortfall(request, shifts) == 0
+    })
+      and every request in end_requests(spans, tree, on, step, end) {
+        shortfall(request, shifts) == 0
+      })
 
-  if end > 0 { fitting_meets_requests(spans, tree, on, shifts, end - 1) }
+  if end > 0 {
+    fitting_meets_requests(spans, tree, on, step, shifts, end - 1)
+  }
 }
