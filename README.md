@@ -261,6 +261,8 @@ corrected and clipped times.
   for ties and for children that take no time. Neighboring segments have different spans.
 - Work that wasn't awaited never gets the blame, and nor does anything inside it. The root always
   counts as awaited.
+- Giving background spans other times changes neither the timeline nor the shares, so long as the
+  trace is still accepted.
 - A span is only blamed for time inside its clipped times. It's never blamed for the moment just
   before one of its awaited children finished, unless that child took no time.
 - Say that a and b are awaited siblings, and a runs past b's start by under half of a's length. If

@@ -1,21 +1,26 @@
 // Laws about whole traces, which follow from the claims on `analyze`. Users can't import this file.
-part proofs/named_clocks, proofs/overlaps
+part proofs/background, proofs/named_clocks, proofs/overlaps
 
 import ./background { is_awaited_by_root }
 import ./blame { Trace }
-import ./clocks { Clocks, are_few_enough, is_on_its_clock, names_a_clock }
+import ./clocks {
+  Clocks, are_few_enough, are_listed, first_mentions, is_first_mention, is_on_its_clock,
+  names_a_clock,
+}
 import ./critpath { Interval, Placement, Segment, Span, analyze }
 import ./crossings {
   Step, all_plausible, all_requests, end_requests, find_shifts, follow_rules, has_usable_shifts,
-  heard_from, seems_right, is_first_step, is_second_step, settled_clocks, shift_of, start_requests,
+  heard_from, is_first_step, is_placed, settled_clocks, shift_of, start_requests,
 }
 import ./placement { agrees_with, is_well_placed, total_shift }
 import ./report { was_corrected }
-import ./requests { Request, is_no_worse, keeps_held, meets_in_order, shortfall }
+import ./requests {
+  Request, does_as_well, is_no_worse, keeps_held, meets_in_order, moves_least, shortfall,
+}
 import ./shape { is_one_tree }
 import ./slivers { all_were_running, is_timeline }
-import ./tree { Tree }
-import ./walk { covers_exactly, follows_rule, is_inside_root, is_nested }
+import ./tree { Tree, is_parent }
+import ./walk { covers_exactly, follows_rule, is_inside_root, is_merged, is_nested }
 
 // If no child starts before its parent, and no awaited one ends after it, nothing is shifted.
 pub proof fn good_clocks_are_left_alone(spans: [Span]) {
@@ -199,6 +204,63 @@ pub spec fn all_fit(
 pub spec fn fits(child: Span, shift: Int, parent: Span, parent_shift: Int) -> Bool {
   parent.start + parent_shift <= child.start + shift
     and if child.is_awaited { child.end + shift <= parent.end + parent_shift }
+}
+
+// Work that nobody waited for has no say in the blame. Whatever other times it's given, the
+// timeline and the shares are the same, so long as the trace is still accepted.
+pub proof fn background_times_change_no_blame(a: [Span], b: [Span]) {
+  claim if analyze(a) returns before and analyze(b) returns after {
+    if differ_only_in_background(a, Tree(a), b) {
+      before.timeline == after.timeline and before.shares == after.shares
+    }
+  }
+
+  if analyze(a) returns before
+      and analyze(b) returns after
+      and differ_only_in_background(a, Tree(a), b) {
+    one = Trace { spans: a, tree: Tree(a), placements: before.placements }
+    two = Trace { spans: b, tree: Tree(b), placements: after.placements }
+    have_the_same_tree(a, one.tree, b, two.tree)
+    prove names_a_clock(a) == names_a_clock(b)
+    if names_a_clock(a) {
+      a_on = Clocks(a, one.tree)
+      b_on = Clocks(b, two.tree)
+      have_the_same_clocks(one, a_on, two, b_on)
+      prove every at in 0..a.size {
+        if is_awaited_by_root(a, one.tree, at) { one.placements[at] == two.placements[at] }
+      } by {
+        is_shifted_alike(
+          one,
+          a_on,
+          find_shifts(a, one.tree, a_on),
+          two,
+          b_on,
+          find_shifts(b, two.tree, b_on),
+          at,
+        )
+      }
+    } else {
+      prove every at in 0..a.size {
+        if is_awaited_by_root(a, one.tree, at) { one.placements[at] == two.placements[at] }
+      } by {
+        is_placed_alike(one, two, at)
+      }
+    }
+
+    prove is_its_timeline(one, before.timeline), is_its_timeline(two, after.timeline)
+    timelines_agree(one, before.timeline, two, after.timeline)
+  }
+}
+
+// Says that `b` is `a`, apart from the times of any background spans.
+pub spec fn differ_only_in_background(a: [Span], tree: Tree, b: [Span]) -> Bool {
+  a.size == b.size and every at, span in a {
+    if is_awaited_by_root(a, tree, at) {
+      b[at] == span
+    } else {
+      b[at] == Span { ..span, start: b[at].start, end: b[at].end }
+    }
+  }
 }
 
 // An overlap doesn't cost a child its blame. If the timeline passes to `next` as that begins, and

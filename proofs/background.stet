@@ -1,0 +1,307 @@
+// Follows two traces that differ only in their background's times, through each stage in turn.
+part of proved
+
+// Says that the two traces have the same tree, and the same foreground.
+spec fn are_alike(a: [Span], a_tree: Tree, b: [Span], b_tree: Tree) -> Bool {
+  a.size == a_tree.parents.size
+    and a_tree.parents == b_tree.parents
+    and a_tree.root == b_tree.root
+    and differ_only_in_background(a, a_tree, b)
+    and every at in 0..a.size {
+      is_awaited_by_root(a, a_tree, at) == is_awaited_by_root(b, b_tree, at)
+    }
+}
+
+proof fn have_the_same_tree(a: [Span], a_tree: Tree, b: [Span], b_tree: Tree) {
+  require a.size == a_tree.parents.size, b.size == b_tree.parents.size
+  require differ_only_in_background(a, a_tree, b), a.all_distinct(span => span.id)
+  require every at, span in a { is_parent(a, span, a_tree.parents[at]) }
+  require every at, span in b { is_parent(b, span, b_tree.parents[at]) }
+  claim are_alike(a, a_tree, b, b_tree)
+
+  prove every at in 0..a.size { a_tree.parents[at] == b_tree.parents[at] }
+  prove every at in 0..a.size {
+    is_awaited_by_root(a, a_tree, at) == is_awaited_by_root(b, b_tree, at)
+  } by {
+    is_awaited_in_both(a, a_tree, b, b_tree, at)
+  }
+}
+
+proof fn is_awaited_in_both(a: [Span], a_tree: Tree, b: [Span], b_tree: Tree, at: Int) {
+  require a.size == a_tree.parents.size, a_tree.parents == b_tree.parents, 0 <= at < a.size
+  require differ_only_in_background(a, a_tree, b)
+  claim is_awaited_by_root(a, a_tree, at) == is_awaited_by_root(b, b_tree, at)
+  decreases a_tree.depths[at]
+
+  if a_tree.parents[at] is some(parent) { is_awaited_in_both(a, a_tree, b, b_tree, parent) }
+}
+
+// Says that each span of the foreground ended up in the same place in both.
+spec fn are_placed_alike(a: Trace, b: Trace) -> Bool {
+  are_alike(a.spans, a.tree, b.spans, b.tree)
+    and a.placements.size == b.placements.size == a.spans.size
+    and every at in 0..a.spans.size {
+      if is_awaited_by_root(a.spans, a.tree, at) { a.placements[at] == b.placements[at] }
+    }
+}
+
+proof fn is_placed_alike(a: Trace, b: Trace, at: Int) {
+  require are_alike(a.spans, a.tree, b.spans, b.tree), is_awaited_by_root(a.spans, a.tree, at)
+  require every other in 0..a.spans.size { is_well_placed(a.spans, a.tree, a.placements, other) }
+  require every other in 0..b.spans.size { is_well_placed(b.spans, b.tree, b.placements, other) }
+  claim a.placements[at] == b.placements[at]
+  decreases a.depth(at)
+
+  prove is_well_placed(a.spans, a.tree, a.placements, at),
+    is_well_placed(b.spans, b.tree, b.placements, at)
+
+  if a.tree.parents[at] is some(parent) { is_placed_alike(a, b, parent) }
+}
+
+proof fn have_the_same_mentions(a: [Span], b: [Span], end: Int) {
+  require a.size == b.size, every at, span in a { span.clock == b[at].clock }
+  claim first_mentions(a, end) == first_mentions(b, end)
+
+  if end > 0 {
+    have_the_same_mentions(a, b, end - 1)
+    prove is_first_mention(a, end - 1) == is_first_mention(b, end - 1)
+  }
+}
+
+// Says that these are the clocks that a trace's names give.
+spec fn are_its_clocks(spans: [Span], tree: Tree, on: Clocks) -> Bool {
+  on.numbers.size == spans.size
+    and are_listed(spans, spans.size, on.named)
+    and every at in 0..spans.size { is_on_its_clock(spans, tree, on.named, on.numbers, at) }
+}
+
+proof fn have_the_same_clocks(a: Trace, a_on: Clocks, b: Trace, b_on: Clocks) {
+  require are_alike(a.spans, a.tree, b.spans, b.tree)
+  require are_its_clocks(a.spans, a.tree, a_on), are_its_clocks(b.spans, b.tree, b_on)
+  claim a_on.named == b_on.named and a_on.numbers == b_on.numbers
+
+  have_the_same_mentions(a.spans, b.spans, a.spans.size)
+  prove every number, first in a_on.named { first == b_on.named[number] }
+  prove a_on.named == b_on.named
+  prove every at in 0..a.spans.size { a_on.numbers[at] == b_on.numbers[at] } by {
+    is_on_the_same_clock(a, a_on, b, b_on, at)
+  }
+}
+
+proof fn is_on_the_same_clock(a: Trace, a_on: Clocks, b: Trace, b_on: Clocks, at: Int) {
+  require are_alike(a.spans, a.tree, b.spans, b.tree),
+    a_on.named == b_on.named,
+    0 <= at < a.spans.size
+  require are_its_clocks(a.spans, a.tree, a_on), are_its_clocks(b.spans, b.tree, b_on)
+  claim a_on.numbers[at] == b_on.numbers[at]
+  decreases a.depth(at)
+
+  if a.tree.parents[at] is some(parent) { is_on_the_same_clock(a, a_on, b, b_on, parent) }
+}
+
+proof fn ask_the_same(a: Trace, a_on: Clocks, b: Trace, b_on: Clocks, end: Int) {
+  require are_alike(a.spans, a.tree, b.spans, b.tree), a_on.numbers == b_on.numbers
+  claim start_requests(a.spans, a.tree, a_on, :foreground, end)
+    == start_requests(b.spans, b.tree, b_on, :foreground, end)
+  claim end_requests(a.spans, a.tree, a_on, :foreground, end)
+    == end_requests(b.spans, b.tree, b_on, :foreground, end)
+
+  if 0 < end <= a.spans.size {
+    ask_the_same(a, a_on, b, b_on, end - 1)
+    is_heard_in_both(a, a_on, b, b_on, end - 1)
+  }
+}
+
+proof fn is_heard_in_both(a: Trace, a_on: Clocks, b: Trace, b_on: Clocks, at: Int) {
+  spec heard = heard_from(a.spans, a.tree, a_on, :foreground, at)
+
+  require are_alike(a.spans, a.tree, b.spans, b.tree),
+    a_on.numbers == b_on.numbers,
+    0 <= at < a.spans.size
+
+  claim heard == heard_from(b.spans, b.tree, b_on, :foreground, at)
+  claim if heard is some(parent) {
+    a.spans[at] == b.spans[at] and a.spans[parent] == b.spans[parent]
+  }
+}
+
+proof fn first_steps_agree(
+  a: Trace,
+  a_on: Clocks,
+  a_first: List<i128>,
+  b: Trace,
+  b_on: Clocks,
+  b_first: List<i128>,
+) {
+  require are_alike(a.spans, a.tree, b.spans, b.tree),
+    a_on.named == b_on.named,
+    a_on.numbers == b_on.numbers
+  require is_first_step(a.spans, a.tree, a_on, a_first),
+    is_first_step(b.spans, b.tree, b_on, b_first)
+  claim a_first == b_first
+
+  ask_the_same(a, a_on, b, b_on, a.spans.size)
+  prove every at in 0..a.spans.size {
+    heard = heard_from(a.spans, a.tree, a_on, :foreground, at)
+    heard == heard_from(b.spans, b.tree, b_on, :foreground, at)
+      and if heard is some(parent) {
+        a.spans[at] == b.spans[at] and a.spans[parent] == b.spans[parent]
+      }
+  } by {
+    is_heard_in_both(a, a_on, b, b_on, at)
+  }
+
+  prove all_plausible(a.spans, a.tree, a_on, :foreground)
+    == all_plausible(b.spans, b.tree, b_on, :foreground)
+  if not all_plausible(a.spans, a.tree, a_on, :foreground) {
+    // The four rules leave only one choice. Neither can be the first to do worse by a request.
+    spec asked = all_requests(a.spans, a.tree, a_on, :foreground)
+    prove asked == all_requests(b.spans, b.tree, b_on, :foreground)
+    prove meets_in_order(asked, a_first), meets_in_order(asked, b_first)
+    prove every request in asked { shortfall(request, a_first) == shortfall(request, b_first) }
+    prove does_as_well(asked, asked.size, a_first, b_first),
+      does_as_well(asked, asked.size, b_first, a_first)
+    prove every clock, shift in a_first { shift == b_first[clock] }
+  }
+}
+
+// Says that each span moved with its clock, by the shift that the rules for named clocks give.
+spec fn is_placed_by_clock(trace: Trace, on: Clocks, shifts: [i128]) -> Bool {
+  follow_rules(trace.spans, trace.tree, on, shifts) and every at in 0..trace.spans.size {
+    is_placed(trace.spans, trace.tree, trace.placements, at, shift_of(on, shifts, at))
+  }
+}
+
+proof fn is_shifted_alike(
+  a: Trace,
+  a_on: Clocks,
+  a_shifts: [i128],
+  b: Trace,
+  b_on: Clocks,
+  b_shifts: [i128],
+  at: Int,
+) {
+  require are_alike(a.spans, a.tree, b.spans, b.tree),
+    a_on.named == b_on.named,
+    a_on.numbers == b_on.numbers
+  require is_placed_by_clock(a, a_on, a_shifts), is_placed_by_clock(b, b_on, b_shifts)
+  require is_awaited_by_root(a.spans, a.tree, at)
+  claim a.placements[at] == b.placements[at]
+  decreases a.depth(at)
+
+  prove every a_first: List<i128> {
+    every b_first: List<i128> {
+      if is_first_step(a.spans, a.tree, a_on, a_first)
+          and is_first_step(b.spans, b.tree, b_on, b_first) {
+        a_first == b_first
+      }
+    }
+  } by {
+    first_steps_agree(a, a_on, a_first, b, b_on, b_first)
+  }
+
+  prove settled_clocks(a.spans, a.tree, a_on)[a_on.numbers[at]],
+    settled_clocks(b.spans, b.tree, b_on)[b_on.numbers[at]]
+  prove shift_of(a_on, a_shifts, at) == shift_of(b_on, b_shifts, at)
+
+  if a.tree.parents[at] is some(parent) {
+    is_shifted_alike(a, a_on, a_shifts, b, b_on, b_shifts, parent)
+  }
+}
+
+proof fn follow_the_same_child(a: Trace, b: Trace, at: Int, reached: Int) {
+  require are_placed_alike(a, b), is_awaited_by_root(a.spans, a.tree, at)
+  claim a.followed(at, reached) == b.followed(at, reached)
+
+  prove every child in 0..a.spans.size {
+    a.counts(child, at, reached) == b.counts(child, at, reached)
+      and if a.counts(child, at, reached) {
+        a.start(child) == b.start(child) and a.end(child) == b.end(child)
+      }
+  } by {
+    if a.parent(child) == some(at) and a.spans[child].is_awaited {
+      prove is_awaited_by_root(a.spans, a.tree, child)
+    }
+  }
+
+  if a.followed(at, reached) is some(child) { prove b.is_best(child, at, reached) }
+  if b.followed(at, reached) is some(child) { prove a.is_best(child, at, reached) }
+}
+
+proof fn blame_alike(a: Trace, b: Trace, at: Int, reached: Int, tick: Int) {
+  require are_placed_alike(a, b), is_awaited_by_root(a.spans, a.tree, at)
+  claim a.culprit_from(at, reached, tick) == b.culprit_from(at, reached, tick)
+  decreases (Int.max_value() - a.depth(at), max(reached - tick, 0))
+
+  follow_the_same_child(a, b, at, reached)
+  if a.followed(at, reached) is some(child) {
+    prove is_awaited_by_root(a.spans, a.tree, child)
+    if tick < a.end(child) {
+      if tick >= a.start(child) {
+        blame_alike(a, b, child, a.end(child), tick)
+      } else {
+        blame_alike(a, b, at, a.start(child), tick)
+      }
+    }
+  }
+}
+
+// Says that this is the timeline that the walk's rule gives.
+spec fn is_its_timeline(trace: Trace, timeline: [Segment]) -> Bool {
+  trace.has(trace.tree.root)
+    and covers_exactly(timeline, trace.placements[trace.tree.root].clipped)
+    and is_merged(timeline)
+    and every segment in timeline { follows_rule(trace, segment) }
+}
+
+proof fn timelines_agree(a: Trace, a_line: [Segment], b: Trace, b_line: [Segment]) {
+  require are_placed_alike(a, b), is_its_timeline(a, a_line), is_its_timeline(b, b_line)
+  claim a_line == b_line
+
+  prove is_awaited_by_root(a.spans, a.tree, a.tree.root)
+  prove every tick: Int { a.culprit(tick) == b.culprit(tick) } by {
+    blame_alike(a, b, a.tree.root, a.end(a.tree.root), tick)
+  }
+
+  prove every step in 0..max(a_line.size, b_line.size) {
+    step < a_line.size and step < b_line.size and a_line[step] == b_line[step]
+  } by {
+    segments_agree(a, a_line, b, b_line, step)
+  }
+
+  if a_line.size != b_line.size {
+    segments_agree(a, a_line, b, b_line, min(a_line.size, b_line.size))
+  }
+}
+
+proof fn segments_agree(a: Trace, a_line: [Segment], b: Trace, b_line: [Segment], step: Int) {
+  require is_its_timeline(a, a_line),
+    is_its_timeline(b, b_line),
+    0 <= step < max(a_line.size, b_line.size)
+  require a.placements[a.tree.root] == b.placements[b.tree.root]
+  require every tick: Int { a.culprit(tick) == b.culprit(tick) }
+  claim step < a_line.size and step < b_line.size and a_line[step] == b_line[step]
+
+  if step > 0 { segments_agree(a, a_line, b, b_line, step - 1) }
+  if step < a_line.size { ends_inside(a_line, a.placements[a.tree.root].clipped, step) }
+  if step < b_line.size { ends_inside(b_line, b.placements[b.tree.root].clipped, step) }
+  prove step < a_line.size and step < b_line.size
+  prove a_line[step].during.start == b_line[step].during.start
+  prove a.culprit(a_line[step].during.start) == a_line[step].span,
+    b.culprit(b_line[step].during.start) == b_line[step].span
+
+  // If one ended first, its next segment would have the same span.
+  if a_line[step].during.end < b_line[step].during.end {
+    prove a.culprit(a_line[step + 1].during.start) == a_line[step + 1].span
+  } else if b_line[step].during.end < a_line[step].during.end {
+    prove b.culprit(b_line[step + 1].during.start) == b_line[step + 1].span
+  }
+}
+
+proof fn ends_inside(timeline: [Segment], whole: Interval, step: Int) {
+  require covers_exactly(timeline, whole), 0 <= step < timeline.size
+  claim timeline[step].during.end <= whole.end
+  decreases timeline.size - step
+
+  if step + 1 < timeline.size { ends_inside(timeline, whole, step + 1) }
+}
