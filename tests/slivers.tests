@@ -112,3 +112,42 @@ test "slivers can add up to the longest duration that there is" {
   analysis = analyze([root(Int.min_value(), -1), child("a", -9, -5)])
   expect analysis.simplified(Int.max_value()).shares == [Int.max_value(), 0]
 }
+
+// Returns 200 lookups of 2 each, with no gaps between them.
+fn lookups_from(start: Int) -> List<Span> {
+  List.filled_by(200, n => child("lookup {n}", start + 2 * n, start + 2 * n + 2))
+}
+
+test "a row of quick calls with no gaps goes to their parent" {
+  spans = [root(0, 1000), child("query", 10, 590)] + lookups_from(590)
+  expect analyze(spans).timeline.size == 203
+  expect simple_path(spans) == "root 0..10, query 10..590, root 590..1000"
+  expect analyze(spans).simplified(5).ranking().map(share => (spans[share.span].id, share.time))
+    == [("query", 580), ("root", 420)]
+
+  expect simple_path([root(0, 1000), child("query", 400, 990)] + lookups_from(0))
+    == "lookup 0 0..2, root 2..400, query 400..990, root 990..1000"
+}
+
+test "a sliver goes to the nearest ancestor that was running, even one that had no blame" {
+  spans = [
+    root(),
+    child("api", 0, 80),
+    child("w", 80, 83),
+    child("v", 83, 100),
+    child("p", 0, 50, "api"),
+    child("x", 50, 52, "api"),
+    child("y", 52, 54, "api"),
+    child("z", 54, 80, "api"),
+    child("q", 0, 50, "p"),
+  ]
+
+  expect analyze(spans).shares[..2] == [0, 0]
+  expect simple_path(spans) == "q 0..50, api 50..54, z 54..80, root 80..83, v 83..100"
+}
+
+test "a short gap between two long calls stays with their parent" {
+  spans = [root(0, 2200)] + List.filled_by(200, n => child("{n}", 11 * n, 11 * n + 10))
+  analysis = analyze(spans)
+  expect analysis.timeline.size == 400 and analysis.simplified(5) == analysis
+}
