@@ -10,6 +10,12 @@ fn position_of(spans: [Span], id: Str) -> Int {
 
 fn parent_of(spans: [Span], at: Int) -> Int? { spans[at].parent.map(id => position_of(spans, id)) }
 
+// Returns a span and its ancestors, nearest first.
+pub fn lineage(spans: [Span], at: Int) -> List<Int> {
+  above = parent_of(spans, at) else return [at]
+  [at] + lineage(spans, above)
+}
+
 fn model_shift(spans: [Span], at: Int) -> Int {
   above = parent_of(spans, at) else return 0
   inherited = model_shift(spans, above)
@@ -84,12 +90,23 @@ fn model_blame(spans: [Span], ticks: [List<Int>], at: Int) -> List<Int> {
 }
 
 // Returns who is to blame for each of the root's ticks, once the slivers have been folded away.
-fn model_simplified(ticks: [List<Int>], root: Int, blame: [Int], minimum: Int) -> List<Int> {
+fn model_simplified(
+  spans: [Span],
+  ticks: [List<Int>],
+  root: Int,
+  blame: [Int],
+  minimum: Int,
+) -> List<Int> {
   var simple = List<Int>()
   for run in blame.chunks_by(span => span) {
-    before = simple.last() else run[0]
-    was_running = ticks[root][simple.size..][..run.size].all(tick => ticks[before].has(tick))
-    simple.grow_by(run.size, if run.size < minimum and was_running { before } else { run[0] })
+    var holder = run[0]
+    if run.size < minimum and simple.last() is some(before) {
+      during = ticks[root][simple.size..][..run.size]
+      holder = lineage(spans, before).first_where(at => during.all(tick => ticks[at].has(tick)))
+        else panic("the root is always running")
+    }
+
+    simple.grow_by(run.size, holder)
   }
 
   simple
@@ -131,7 +148,7 @@ fn expect_agreement(spans: [Span]) {
 
   for minimum in [1, 2, 3, 6, Int.max_value()] {
     simple = analysis.simplified(minimum)
-    expect_blame(simple, model_simplified(ticks, root, blame, minimum), spans.size)
+    expect_blame(simple, model_simplified(spans, ticks, root, blame, minimum), spans.size)
     expect Analysis { ..simple, timeline: analysis.timeline, shares: analysis.shares } == analysis
     expect simple.timeline.first()?.during.start == ticks[root].first()
   }

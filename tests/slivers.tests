@@ -1,5 +1,7 @@
 // Tries folding the slivers out of a timeline.
 import critpath { Analysis, Interval, Span, analyze }
+import random
+import ./model { crowded_trace, lineage, random_trace }
 
 fn root(start: Int = 0, end: Int = 100) -> Span { Span { id: "root", start, end } }
 
@@ -150,4 +152,21 @@ test "a short gap between two long calls stays with their parent" {
   spans = [root(0, 2200)] + List.filled_by(200, n => child("{n}", 11 * n, 11 * n + 10))
   analysis = analyze(spans)
   expect analysis.timeline.size == 400 and analysis.simplified(5) == analysis
+}
+
+test "a row of slivers leaves no more segments than the tree is deep" (seed: u64) {
+  var rng = random.new(seed)
+  for spans in [random_trace(edit rng), crowded_trace(edit rng)] {
+    original = analyze(spans)
+    minimum = rng.between(2, 10)
+    long = original.timeline.filter(segment => segment.during.duration() >= minimum)
+    simple = original.simplified(minimum).timeline
+
+    // Until the next long segment begins, the blame can only pass up the tree.
+    for at in 1..simple.size {
+      if not long.any(segment => segment.during.start == simple[at].during.start) {
+        expect lineage(spans, simple[at - 1].span)[1..].has(simple[at].span)
+      }
+    }
+  }
 }
