@@ -1,13 +1,7 @@
 # Notes
 
 ## Open questions
-1. **Who should get a short segment if the span before it has already ended?** The ticket on slivers
-   gives it to that span, which rule 5 forbids. None of its cases does this. Rule 5 is kept, so the
-   segment stays with its own span: a 0..50, b 50..53, c 53..100 is unchanged by a minimum of 5,
-   where the ticket's words give a 0..53. The cost is that short siblings with no gap between them
-   aren't folded, if they follow a span that has ended. Giving them to their parent would fold them
-   and keep rule 5, but the ticket doesn't ask for that.
-2. **In the second step for named clocks, should "plausible" go by the recorded times?** The ticket
+1. **In the second step for named clocks, should "plausible" go by the recorded times?** The ticket
    applies the same four rules again, and the first says "as recorded", so it does. Once any clock
    has moved in the first step, a background call that timed out therefore pulls its own clock
    early, even if it's plausible where the held clocks put it. No blame depends on this.
@@ -48,6 +42,6 @@
 - In the ranking, equal shares are in the order that their spans were listed.
 - If a trace has several faults, only one is reported. A fault in its shape comes first, then too
   many clocks, and then a fault in its times.
-- Simplifying gives a short segment to the span before it only if all of the segment is inside that
-  span's clipped times. Otherwise it stays whole with its own span, which can take the next ones.
+- In an analysis that was built by hand, a short segment keeps its span if `parents` is missing, or
+  leads to nobody who was running.
 - Rule 8 is about the walk. A child that was followed can still be folded away, if it's short.

@@ -80,7 +80,8 @@ db moved -4890
 ## Folding slivers away
 Many quick calls make a timeline that's too fine to read. `simplified(minimum)` returns another
 analysis, in which each segment that's shorter than the minimum goes to the span before it, if that
-span was still running. The minimum is in the trace's own unit, and the original is left as it was.
+span was still running, or else to its nearest ancestor that was. The minimum is in the trace's own
+unit, and the original is left as it was.
 
 ```stet
 import local/critpath { Span }
@@ -125,6 +126,7 @@ span by its position in your list, so you can keep names and other details in a 
 | `clips` | Each span that was clipped, awaited or not, with the time that it `lost` |
 | `placements` | Each span's `shift`, and its `corrected` and `clipped` times |
 | `clocks` | Each named clock's `name` and `shift`, even if that's 0, in order of first mention |
+| `parents` | Each span's parent, which is none for the root |
 | `simplified(minimum)` | A copy with the slivers folded out of its timeline, shares and ranking |
 
 `analyze` fails with a `Problem` if the list isn't one tree (`no_root`, `second_root`,
@@ -191,11 +193,12 @@ Whatever still sticks out, at either side, is clipped and reported.
 1. Take the segments earliest first. One is *short* if its length in the original timeline is under
    the minimum. Any Int is accepted, and a minimum of 1 or less changes nothing.
 2. A short segment goes to the span that by then holds the time just before it, if all of the
-   segment is inside that span's clipped times. Any other segment keeps its span, as the first does.
+   segment is inside that span's clipped times. Otherwise it goes to that span's nearest ancestor of
+   which that's true, even one that had no blame before. The first segment keeps its span, and so
+   does any that isn't short.
 3. Neighbors that end up with the same span become one segment.
 
-The shares and the ranking follow the new timeline. Corrections, clips, placements and clocks stay
-as they were.
+The shares and the ranking follow the new timeline. Everything else stays as it was.
 
 ## Limits
 Times can't prove who waited for whom. A child that really ran alongside the next one can be blamed
@@ -237,8 +240,12 @@ A trace that names a clock has these limits instead:
   same spans in another order can get other shifts.
 
 A simplified timeline can still have short segments, since nobody is blamed for a time when they
-weren't running. With a minimum of 5, a 0..50, b 50..53, c 53..100 stays as it is if a ended at 50.
-So does a whole row of short siblings with no gaps, if it follows a span that has ended.
+weren't running. A short gap between two long calls stays with their parent, so 200 calls of 10 each
+with a tick between them keep all 400 segments. With a minimum of 5, a 0..50, b 50..53, c 53..100
+still has three segments if a ended at 50, and the middle one is their parent's.
+
+A large minimum can change who ranks first. The time of many quick calls adds up in whoever takes
+it, which can be a parent that did nothing itself. To find the culprit, rank the original.
 
 `simplified` panics if you've built or edited the analysis so that its timeline has a gap, an
 overlap, an empty segment or a span with no placement, or lasts longer than an Int can hold.
@@ -310,7 +317,7 @@ When that analysis is simplified, with any minimum:
 - Time in a segment that's at least the minimum stays with its span.
 - Work that wasn't awaited never gets the blame, and a span is only blamed for time inside its
   clipped times. The other promises about who is blamed are only for the original.
-- Corrections, clips, placements and clocks are unchanged. A minimum of 1 or less changes nothing.
+- Everything else is unchanged. A minimum of 1 or less changes nothing at all.
 
 The claims are on `analyze`, `ranking` and `simplified` in critpath.stet, on `find_shifts` in
 crossings.stet, and in proved.stet. Nothing in them is left to a check at run time. `simplified`

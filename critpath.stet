@@ -41,6 +41,8 @@ pub data Analysis {
   placements: List<Placement>,
   // Each named clock with its shift, even if that's 0, in order of first mention.
   clocks: List<ClockShift> = [],
+  // Each span's parent, which is none for the root.
+  parents: List<Size?> = [],
 }
 
 // Finds the critical path through one tree of spans, which may be listed in any order.
@@ -82,6 +84,7 @@ pub fn analyze(spans: [Span]) -> Analysis fails Problem {
   // The tree that the other claims speak of is the one that the ids describe.
   claim if succeeds {
     result.placements.size == spans.size
+      and result.parents == Tree(spans).parents
       and every at, recorded in spans { is_parent(spans, recorded, Tree(spans).parents[at]) }
   }
 
@@ -167,6 +170,7 @@ pub fn analyze(spans: [Span]) -> Analysis fails Problem {
     clocks: report.find_clock_shifts(spans, on_clocks, placements),
     timeline,
     placements,
+    parents: tree.parents,
   }
 }
 
@@ -181,8 +185,9 @@ pub fn Analysis.ranking(self) -> List<Share> {
 }
 
 // Returns this analysis with its slivers folded away. Each segment that's shorter than `minimum`
-// goes to the span that by then has the time just before it, if that span was running throughout.
-// The shares follow the new timeline, and everything else stays as it was.
+// goes to the span that by then has the time just before it, if that span was running throughout,
+// or else to its nearest ancestor that was. The shares follow the new timeline, and everything else
+// stays as it was.
 pub fn Analysis.simplified(self, minimum: Int) -> Analysis {
   // Only an analysis that was built or edited by hand can break this.
   require slivers.is_timeline(@timeline, @placements.size)
@@ -195,7 +200,7 @@ pub fn Analysis.simplified(self, minimum: Int) -> Analysis {
     slivers.blames(
       result.timeline,
       segment.during,
-      slivers.holder(@timeline, @placements, minimum, at),
+      slivers.holder(@timeline, @parents, @placements, minimum, at),
     )
   }
 
@@ -206,9 +211,11 @@ pub fn Analysis.simplified(self, minimum: Int) -> Analysis {
     }
   }
 
-  // Nobody new gets the blame, and nobody gets it for a time when they weren't running.
+  // Nobody else gets the blame, and nobody gets it for a time when they weren't running.
   claim every segment in result.timeline {
-    any original in @timeline { original.span == segment.span }
+    any at in 0..@timeline.size {
+      slivers.holder(@timeline, @parents, @placements, minimum, at) == segment.span
+    }
   }
 
   claim if slivers.all_were_running(@timeline, @placements) {
@@ -221,7 +228,7 @@ pub fn Analysis.simplified(self, minimum: Int) -> Analysis {
     and every at, time in result.shares { time == shares.time_blamed_on(result.timeline, at) }
   claim result == Analysis { ..self, timeline: result.timeline, shares: result.shares }
 
-  timeline = slivers.fold(@timeline, @placements, minimum)
+  timeline = slivers.fold(@timeline, @parents, @placements, minimum)
   Analysis {
     ..self,
     shares: shares.add_up(timeline, @placements.size, proof_only(slivers.extent(@timeline))),

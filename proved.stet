@@ -1,5 +1,5 @@
 // Laws about whole traces, which follow from the claims on `analyze`. Users can't import this file.
-part proofs/background, proofs/named_clocks, proofs/overlaps
+part proofs/background, proofs/named_clocks, proofs/overlaps, proofs/slivers
 
 import ./background { is_awaited_by_root }
 import ./blame { Trace }
@@ -7,7 +7,7 @@ import ./clocks {
   Clocks, are_few_enough, are_listed, first_mentions, is_first_mention, is_on_its_clock,
   names_a_clock,
 }
-import ./critpath { Interval, Placement, Segment, Span, analyze }
+import ./critpath { Analysis, Interval, Placement, Segment, Span, analyze }
 import ./crossings {
   Step, all_plausible, all_requests, end_requests, find_shifts, follow_rules, has_usable_shifts,
   heard_from, is_first_step, is_placed, settled_clocks, shift_of, start_requests,
@@ -18,7 +18,7 @@ import ./requests {
   Request, does_as_well, is_no_worse, keeps_held, meets_in_order, moves_least, shortfall,
 }
 import ./shape { is_one_tree }
-import ./slivers { all_were_running, is_timeline }
+import ./slivers { all_were_running, holder, is_timeline, running_from, was_running }
 import ./tree { Tree, is_parent }
 import ./walk { covers_exactly, follows_rule, is_inside_root, is_merged, is_nested }
 
@@ -344,6 +344,72 @@ pub proof fn simplifying_keeps_the_rules(spans: [Span], minimum: Int) {
     all_were_running(simple.timeline, analysis.placements)
       and every segment in simple.timeline { is_awaited_by_root(spans, Tree(spans), segment.span) }
   }
+
+  if analyze(spans) returns analysis and analysis.simplified(minimum) returns _ {
+    simplifying_spares_the_background(spans, Tree(spans), analysis, minimum)
+  }
+}
+
+// Simplifying never brings background work into a timeline, however often it's done.
+pub proof fn simplifying_spares_the_background(
+  spans: [Span],
+  tree: Tree,
+  analysis: Analysis,
+  minimum: Int,
+) {
+  require is_timeline(analysis.timeline, analysis.placements.size)
+  require analysis.parents == tree.parents, spans.size == tree.parents.size
+  require every segment in analysis.timeline { is_awaited_by_root(spans, tree, segment.span) }
+  claim if analysis.simplified(minimum) returns simple {
+    every segment in simple.timeline { is_awaited_by_root(spans, tree, segment.span) }
+  }
+
+  prove every at in 0..analysis.timeline.size {
+    is_awaited_by_root(
+      spans,
+      tree,
+      holder(analysis.timeline, analysis.parents, analysis.placements, minimum, at),
+    )
+  } by {
+    holder_was_awaited(spans, tree, analysis, minimum, at)
+  }
+}
+
+// No sliver is left with its own span for want of another. Each but the first goes to the nearest
+// that was running throughout, of the span before it and that span's ancestors.
+pub proof fn slivers_go_to_the_nearest(spans: [Span], minimum: Int, at: Int) {
+  claim if analyze(spans) returns analysis and 1 <= at < analysis.timeline.size {
+    trace = Trace { spans, tree: Tree(spans), placements: analysis.placements }
+    during = analysis.timeline[at].during
+    if during.end - during.start < minimum {
+      is_nearest_running(
+        trace,
+        holder(analysis.timeline, analysis.parents, analysis.placements, minimum, at),
+        holder(analysis.timeline, analysis.parents, analysis.placements, minimum, at - 1),
+        during,
+      )
+    }
+  }
+
+  if analyze(spans) returns analysis and 1 <= at < analysis.timeline.size {
+    trace = Trace { spans, tree: Tree(spans), placements: analysis.placements }
+    before = holder(analysis.timeline, analysis.parents, analysis.placements, minimum, at - 1)
+    holder_was_awaited(spans, trace.tree, analysis, minimum, at - 1)
+    is_inside_root(spans, trace.tree, trace.placements, analysis.timeline[at].span)
+    climb_finds_nearest(trace, before, analysis.timeline[at].during, spans.size)
+  }
+}
+
+// Says that `found` is `from` or one of its ancestors, that it was running throughout, and that
+// none nearer was.
+pub spec fn is_nearest_running(trace: Trace, found: Int, from: Int, during: Interval) -> Bool {
+  is_within(trace, from, found)
+    and was_running(trace.placements, found, during)
+    and every other in 0..trace.spans.size {
+      if is_within(trace, from, other) and was_running(trace.placements, other, during) {
+        is_within(trace, found, other)
+      }
+    }
 }
 
 pub proof fn small_minimum_changes_nothing(spans: [Span], minimum: Int) {

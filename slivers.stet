@@ -4,13 +4,37 @@ import ./placement { Placement }
 import ./walk { Segment, covers_exactly, is_merged }
 
 // Returns the span that README.md's rule gives this segment of the original timeline to.
-pub spec fn holder(timeline: [Segment], placements: [Placement], minimum: Int, at: Int) -> Int {
+pub spec fn holder(
+  timeline: [Segment],
+  parents: [Size?],
+  placements: [Placement],
+  minimum: Int,
+  at: Int,
+) -> Size {
   decreases max(at, 0)
 
   segment = timeline.get(at) else return 0
   if at == 0 or segment.during.end - segment.during.start >= minimum { return segment.span }
-  before = holder(timeline, placements, minimum, at - 1)
-  if was_running(placements, before, segment.during) { before } else { segment.span }
+  before = holder(timeline, parents, placements, minimum, at - 1)
+  running_from(parents, placements, before, segment.during, parents.size) else segment.span
+}
+
+// Returns `span` if it was running throughout, or else its nearest ancestor that was, within this
+// many steps.
+pub spec fn running_from(
+  parents: [Size?],
+  placements: [Placement],
+  span: Size,
+  during: Interval,
+  steps: Int,
+) -> Size? {
+  claim if result is some(found) { was_running(placements, found, during) }
+  decreases max(steps, 0)
+
+  if was_running(placements, span, during) { return span }
+  if steps <= 0 or span >= parents.size { return none }
+  parent = parents[span] else return none
+  running_from(parents, placements, parent, during, steps - 1)
 }
 
 pub spec fn was_running(placements: [Placement], span: Int, during: Interval) -> Bool {
@@ -32,17 +56,24 @@ pub spec fn blames(timeline: [Segment], during: Interval, span: Int) -> Bool {
   }
 }
 
-// Returns the timeline with each segment that's shorter than `minimum` joined to the one before it,
-// if that one's span was running throughout.
-pub fn fold(timeline: [Segment], placements: [Placement], minimum: Int) -> List<Segment> {
+// Returns the timeline with each segment that's shorter than `minimum` given to the span before it,
+// or else to that span's nearest ancestor that was running throughout.
+pub fn fold(
+  timeline: [Segment],
+  parents: [Size?],
+  placements: [Placement],
+  minimum: Int,
+) -> List<Segment> {
   proved require is_timeline(timeline, placements.size)
   claim covers_exactly(result, extent(timeline)) and is_merged(result)
   claim every at, segment in timeline {
-    blames(result, segment.during, holder(timeline, placements, minimum, at))
+    blames(result, segment.during, holder(timeline, parents, placements, minimum, at))
   }
 
   claim every segment in result {
-    any original in timeline { original.span == segment.span }
+    segment.span < placements.size and any at in 0..timeline.size {
+      holder(timeline, parents, placements, minimum, at) == segment.span
+    }
   }
 
   claim if all_were_running(timeline, placements) { all_were_running(result, placements) }
@@ -52,40 +83,63 @@ pub fn fold(timeline: [Segment], placements: [Placement], minimum: Int) -> List<
   for done, segment in timeline {
     invariant covers_exactly(folded, extent(timeline[..done])) and is_merged(folded)
     invariant if folded.last() is some(last) {
-      last.span == holder(timeline, placements, minimum, done - 1)
+      last.span == holder(timeline, parents, placements, minimum, done - 1)
     }
 
     // All that's done lies before this segment, so its blame can't change.
     invariant every at in 0..done { timeline[at].during.end <= timeline[done - 1].during.end }
     invariant every kept in folded { kept.during.end <= timeline[done - 1].during.end }
     invariant every at in 0..done {
-      blames(folded, timeline[at].during, holder(timeline, placements, minimum, at))
+      blames(folded, timeline[at].during, holder(timeline, parents, placements, minimum, at))
     }
 
     invariant every kept in folded {
-      any original in timeline { original.span == kept.span }
+      kept.span < placements.size and any at in 0..done {
+        holder(timeline, parents, placements, minimum, at) == kept.span
+      }
     }
 
     invariant if all_were_running(timeline, placements) { all_were_running(folded, placements) }
     invariant if minimum <= 1 and is_merged(timeline) { folded == timeline[..done] }
 
-    if edit folded.last() is some(last) and takes_over(placements, last.span, segment, minimum) {
+    var span = segment.span
+    if segment.during.duration() < minimum and folded.last() is some(last) {
+      // Only an analysis that was built by hand can have no such span, as the root is always one.
+      span = nearest_running(parents, placements, last.span, segment.during) else segment.span
+    }
+
+    prove span == holder(timeline, parents, placements, minimum, done)
+    if edit folded.last() is some(last) and last.span == span {
       last.during.end = segment.during.end
     } else {
-      folded.push(segment)
+      folded.push(Segment { span, during: segment.during })
     }
   }
 
   folded
 }
 
-// Says that `before`, which has the time just before this segment, gets the segment's time too.
-fn takes_over(placements: [Placement], before: Size, segment: Segment, minimum: Int) -> Bool {
-  proved require before < placements.size
+// Returns `from` if it was running throughout, or else its nearest ancestor that was. A span that's
+// climbed past has ended, so no later segment's climb passes it again.
+fn nearest_running(
+  parents: [Size?],
+  placements: [Placement],
+  from: Size,
+  during: Interval,
+) -> Size? {
+  claim result == running_from(parents, placements, from, during, parents.size)
 
-  // However short a segment is, nobody is blamed for a time when they weren't running.
-  before == segment.span
-    or (segment.during.duration() < minimum and placements[before].clipped.contains(segment.during))
+  // A longer climb would be going around a cycle, in parents that were written by hand.
+  var at = from
+  for climbed in 0..=parents.size {
+    invariant running_from(parents, placements, from, during, parents.size)
+      == running_from(parents, placements, at, during, parents.size - climbed)
+
+    if placements.get(at) is some(placed) and placed.clipped.contains(during) { return at }
+    at = try try parents.get(at)
+  }
+
+  none
 }
 
 // Says that the segments follow one another with no gaps or overlaps, for a time that fits in an

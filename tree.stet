@@ -11,7 +11,7 @@ pub type Tree {
   pub readonly depths: List<Int>,
 }
   claim @root < @parents.size and @depths.size == @parents.size
-  claim every depth in @depths { depth >= 0 }
+  claim every depth in @depths { 0 <= depth < @depths.size }
   claim every at, parent in @parents { (parent is none) == (at == @root) }
   claim every at, parent in @parents {
     if parent is some(above) { above < @parents.size and @depths[above] < @depths[at] }
@@ -163,7 +163,7 @@ fn find_depths(spans: [Span], parents: [Size?]) -> List<Int> fails Problem {
   proved require are_parents(spans, parents)
   claim if fails problem { has_bad_shape(spans, problem) }
   claim if succeeds {
-    result.size == parents.size and every depth in result { depth >= 0 }
+    result.size == parents.size and every depth in result { 0 <= depth < result.size }
   }
 
   claim if succeeds {

@@ -81,7 +81,7 @@ fn check_wide() {
 fn check_overlapping() {
   var spans = List.filled_by(span_count, at => span(at, 0, 10 * at, 10 * at + 14))
   spans[0] = span(0, 0, 10, 10 * span_count + 4)
-  check("overlapping", spans, span_count - 1, 0, folded_count: span_count - 1)
+  check("overlapping", spans, span_count - 1, 0, folded_count: 2)
 }
 
 // Nearly all of the children end with the root, and the gaps between the rest keep doubling. So at
@@ -92,6 +92,18 @@ fn check_crowded() {
   spans[0] = span(0, 0, -(1 << 61), 0)
   for at in 1..=step_count { spans[at] = span(at, 0, 2 - (3 << at), 3 - (3 << at)) }
   check("crowded", spans, 2 * step_count + 2, 0, folded_count: 1)
+}
+
+// Half of the spans are a chain that ends all at once, and the rest are a row of quick calls after
+// it. The chain is only climbed for the first of those.
+fn check_row() {
+  half = span_count / 2
+  var spans = List.filled_by(span_count, at => {
+    if at < half { span(at, at - 1, 0, half) } else { span(at, 0, at, at + 1) }
+  })
+
+  spans[0] = span(0, 0, 0, span_count)
+  check("row", spans, half + 1, 0, folded_count: 2)
 }
 
 // Every span but the root is on one cycle, which has to be found without a climb from each of them.
@@ -107,5 +119,6 @@ fn main() {
   check_wide()
   check_overlapping()
   check_crowded()
+  check_row()
   check_cycle()
 }

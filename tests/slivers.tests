@@ -87,9 +87,9 @@ test "corrections, clips, placements and clocks stay as they were" {
   expect simple.placements == original.placements
 }
 
-test "a sliver keeps its span if the one before it had ended, or ended partway through" {
+test "a sliver goes to the parent if the span before it had ended, or ended partway through" {
   spans = [root(), child("a", 0, each(50, 52)), child("b", 50, 53), child("c", 53, 100)]
-  expect simple_path(spans) == "a 0..50, b 50..53, c 53..100"
+  expect simple_path(spans) == "a 0..50, root 50..53, c 53..100"
   expect simple_path([root(), child("a", 0, 98)]) == "a 0..98, root 98..100"
 }
 
@@ -98,16 +98,15 @@ test "a span that was clipped gets no sliver from after that" {
   expect simple_path(spans) == "root 0..10, api 10..20, slow 20..98, root 98..100"
 }
 
-test "a sliver that keeps its span can take the ones after it" {
+test "a sliver that stays with the parent can take the ones after it" {
   spans = [root(), child("query", 0, 90), child("a", 91, 93), child("b", 93, 96)]
   expect simple_path(spans) == "query 0..90, root 90..100"
 }
 
-test "short siblings with no gaps are only folded if they follow a span that's still running" {
+test "short siblings with no gaps are folded whether or not the span before them has ended" {
   lookups = [child("a", 50, 52), child("b", 52, 54)]
   expect simple_path([root()] + lookups) == "root 0..100"
-  expect simple_path([root(), child("query", 0, 50)] + lookups)
-    == "query 0..50, a 50..52, b 52..54, root 54..100"
+  expect simple_path([root(), child("query", 0, 50)] + lookups) == "query 0..50, root 50..100"
 }
 
 test "slivers can add up to the longest duration that there is" {
@@ -152,6 +151,17 @@ test "a short gap between two long calls stays with their parent" {
   spans = [root(0, 2200)] + List.filled_by(200, n => child("{n}", 11 * n, 11 * n + 10))
   analysis = analyze(spans)
   expect analysis.timeline.size == 400 and analysis.simplified(5) == analysis
+}
+
+test "if parents that were written by hand lead to nobody who was running, a sliver keeps its span" {
+  spans = [root(), child("a", 0, 50), child("b", 50, 53), child("c", 53, 100)]
+  missing: List<Size?> = []
+  unknown: List<Size?> = [none, 9, 0, 0]
+  cycle: List<Size?> = [none, 3, 0, 1]
+  for parents in [missing, unknown, cycle] {
+    edited = Analysis { ..analyze(spans), parents }
+    expect edited.simplified(5) == edited
+  }
 }
 
 test "a row of slivers leaves no more segments than the tree is deep" (seed: u64) {
