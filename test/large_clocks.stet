@@ -1,5 +1,5 @@
-// Analyzes a million spans on 100 clocks, and 10,000 on 1,000, in the shapes that make the most
-// work of choosing the shifts.
+// Analyzes large traces on up to 1,000 clocks, in the shapes that make the most work of choosing
+// the shifts.
 import critpath { Analysis, Span }
 import random
 
@@ -116,6 +116,39 @@ fn check_deep(span_count: Int, clock_count: Int) {
   check("deep", spans, analysis => analysis.clips.is_empty())
 }
 
+// Returns ten minutes of calls, in microseconds, each 50 ms long and four hosts deep. Each host's
+// clock is up to 5 s out, and drifts by up to `ppm` parts in a million.
+fn calls_between_hosts(span_count: Int, ppm: Int) -> List<Span> {
+  host_count = 999
+  var rng = random.new(1)
+  skews = List.filled_by(host_count, _ => rng.between(-5_000_000, 5_000_000))
+  drifts = List.filled_by(host_count, _ => rng.between(-ppm, ppm))
+  var spans: List<Span> = [span(0, 0, host_count, 0, 601_000_000)]
+  for at in 1..span_count {
+    host = rng.below(host_count)
+    depth = (at - 1) % 4
+    time = 600_000_000 * (at - depth) / span_count
+    seen = time + skews[host] + drifts[host] * time / 1_000_000
+    start = seen + 1000 * depth + rng.below(500)
+    end = seen + 50_000 - 1000 * depth - rng.below(500)
+    spans.push(span(at, if depth == 0 { 0 } else { at - 1 }, host, start, end))
+  }
+
+  spans
+}
+
+// The answers were recorded from a solver that took minutes to find them.
+fn check_drifting_hosts() {
+  check("drifting hosts", calls_between_hosts(1_000_000, 20), analysis => {
+    var digest = 0
+    for clock in analysis.clocks {
+      digest = (digest * 31 + clock.shift).floor_mod(1_000_000_007)
+    }
+
+    digest == 693_392_629 and analysis.timeline.size == 59_444 and analysis.clips.size == 565_353
+  })
+}
+
 fn main() {
   for (span_count, clock_count) in [(1_000_000, 100), (10_000, 1000)] {
     check_conflicts(span_count, clock_count)
@@ -125,4 +158,6 @@ fn main() {
     check_drift(span_count, clock_count)
     check_deep(span_count, clock_count)
   }
+
+  check_drifting_hosts()
 }
