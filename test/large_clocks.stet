@@ -149,8 +149,19 @@ fn check_drifting_hosts() {
   })
 }
 
+// How soon the hosts' requests conflict depends on the drift, and on the order of the list.
+fn check_any_drift(ppm: Int) {
+  var spans = calls_between_hosts(200_000, ppm), rng = random.new(1)
+  can_fit = ppm == 0
+  check("{ppm} ppm, by time", spans, analysis => analysis.clips.is_empty() == can_fit)
+  spans.sort_by(span => span.clock else "")
+  check("{ppm} ppm, by host", spans, analysis => analysis.clips.is_empty() == can_fit)
+  rng.shuffle(edit spans)
+  check("{ppm} ppm, shuffled", spans, analysis => analysis.clips.is_empty() == can_fit)
+}
+
 fn main() {
-  for (span_count, clock_count) in [(1_000_000, 100), (10_000, 1000)] {
+  for (span_count, clock_count) in [(1_000_000, 100), (10_000, 1000), (100_000, 1000)] {
     check_conflicts(span_count, clock_count)
     check_timeouts(span_count, clock_count)
     check_ring(span_count, clock_count)
@@ -159,5 +170,6 @@ fn main() {
     check_deep(span_count, clock_count)
   }
 
+  for ppm in [0, 5, 100] { check_any_drift(ppm) }
   check_drifting_hosts()
 }
