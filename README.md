@@ -135,11 +135,17 @@ shift or corrected time doesn't fit in an Int (`out_of_range`). A trace may name
 the span that first mentions one more is refused as `too_many_clocks`. All but `no_root` hold a
 span's id.
 
-There's no limit on size or depth. A million spans take about half a second and 290 MB, input
-included. On 100 named clocks they take up to a second and a half, and 360 MB. 10,000 spans on 1,000
-clocks take under a second, or up to four if nearly all of them conflict. Beyond that, many clocks
-cost more: on 1,000, a million spans took 16 s, and 40,000 that nearly all conflict took 45 s.
-Simplifying two million segments takes under a tenth of a second.
+There's no limit on size or depth. These were measured on one core, and the memory includes the
+input. Simplifying two million segments takes under a tenth of a second.
+
+| Spans | Named clocks | Time | Memory |
+|-|-|-|-|
+| A million | None | About half a second | 330 MB |
+| A million | 100 | Under a second | 340 MB |
+| 10,000 | 1,000 | Under a quarter of a second | |
+| A million | 1,000, drifting by up to 20 parts in a million | About a second, or 5 s if listed by host | 340 MB |
+| A million | 1,000, hardly drifting, so that few calls conflict | Up to 10 s | 410 MB |
+| A million | 1,000, in the slowest shape that's known | 16 s | |
 
 ## How it decides
 1. **Correct the clocks.** If any span names one, see "With named clocks" below. Otherwise work from
@@ -329,8 +335,7 @@ does check the timeline that it's given, but one from `analyze` is proved to pas
   culprit (see Limits).
 - They don't promise that a child keeps its blame despite a small overlap, if a sibling ended
   nearer. With a 0..901, c 400..900 and b 900..1000, a gets none, and its parent gets 0..400.
-- They don't bound time or memory. A million spans on 1,000 drifting clocks took about 8 minutes,
-  and running out of memory isn't ruled out.
+- They don't bound time or memory, and running out of memory isn't ruled out.
 - They take Stet's standard library as given, including its maps and sorts.
 - They compare the named clocks' shifts with every other choice that fits in 128 bits.
 - A `fraction` is the floating-point quotient, so the fractions may not add up to exactly 1.
@@ -349,7 +354,7 @@ does check the timeline that it's given, but one from `analyze` is proved to pas
   overlapping, and that a cycle that long is refused. Simplifying them takes no longer than
   analyzing them did.
 - That calls in a row to one named host keep their whole shares, on simulated requests.
-- That a million spans on 100 clocks, or 10,000 on 1,000, take only seconds, with conflicts,
-  timeouts and drift.
+- That a million spans on 100 clocks, or 100,000 on 1,000, take only seconds, with conflicts,
+  timeouts and drift. So do a million from 1,000 drifting hosts.
 - `Interval`'s `has` and `contains`, which some of the claims are worded with.
 - The wording of each `Problem`, and that the examples above print what's shown.

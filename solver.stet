@@ -14,8 +14,9 @@ const max_shift = max_rise * max_searches
 type Solver {
   // `gaps[from][to]` is the least that `to`'s shift may exceed `from`'s by.
   gaps: List<Map<Size, i128>>,
-  // The most that it can, for the pairs where a conflict has shown that. It saves another search.
-  limits: Map<(Size, Size), i128>,
+  // Each clock's group, which is known by one of its clocks. Conflicts have left those in a group
+  // no room to move against one another, so a request between two of them needs no search.
+  groups: List<Size>,
   // These only ever rise, and only their differences matter.
   shifts: List<i128>,
   searches: ProofOnly<Int>,
@@ -26,9 +27,12 @@ type Solver {
     every to, gap in row { to < @shifts.size and -max_shift <= gap <= max_gap }
   }
   claim respects(@gaps, @shifts)
+  claim @groups.size == @shifts.size and every group in @groups { group < @shifts.size }
   claim every other: List<i128> {
-    every pair, most in @limits {
-      if respects(@gaps, other) { difference(other, pair.0, pair.1) <= most }
+    every clock, group in @groups {
+      if respects(@gaps, other) {
+        difference(other, group, clock) == difference(@shifts, group, clock)
+      }
     }
   }
 
@@ -50,7 +54,7 @@ pub fn grant_all(requests: [Request], clock_count: Size) -> List<i128> {
 
   var solver = Solver {
     gaps: List.filled(clock_count, Map()),
-    limits: Map(),
+    groups: List.filled_by(clock_count, clock => clock),
     shifts: List.filled(clock_count, 0),
     searches: proof_only(0),
   }
@@ -124,13 +128,26 @@ fn Solver.grant(edit self, request: Request) {
   }
 
   Request { from, to, gap } = request
-  wanted = min(gap, @limits.get((from, to)) else gap)
-  if @shifts[to] - @shifts[from] < wanted {
-    @widen(from, to, wanted)
-    if @shifts[to] - @shifts[from] < wanted { @limits[(from, to)] = @shifts[to] - @shifts[from] }
+  if @groups[from] == @groups[to] { return }
+  if @shifts[to] - @shifts[from] < gap { @widen(from, to, gap) }
+
+  // A request that's still short gets the most that it ever can, and may never have less.
+  granted = min(gap, @shifts[to] - @shifts[from])
+  @keep(from, to, granted)
+  if granted < gap { @join(from, to) }
+}
+
+// Makes one group of two, once a clock of each is a fixed distance from the other. Each conflict
+// that needs a search ends here, so there are fewer of those than there are clocks.
+fn Solver.join(edit self, a: Size, b: Size) {
+  proved require a < @shifts.size and b < @shifts.size
+  proved require every other: List<i128> {
+    if respects(@gaps, other) { difference(other, a, b) == difference(@shifts, a, b) }
   }
 
-  @keep(from, to, min(gap, @shifts[to] - @shifts[from]))
+  claim identical(@gaps, old @gaps) and @shifts == old @shifts and @searches == old @searches
+
+  @groups = @groups.map(group => if group == @groups[b] { @groups[a] } else { group })
 }
 
 // Records a gap that the shifts already have, so that later searches respect it.
