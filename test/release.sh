@@ -33,3 +33,28 @@ fn main() {
   Console.print("{analysis.timeline.size}")
 }
 END
+
+# Whatever a caller can reach has to be releasable, on input that the prover knows nothing about.
+for line in 'must only panic explicitly' 'must not panic'; do
+  check "$line" 'no trace
+1 1 1 true' << 'END'
+fn describe(spans: [critpath.Span], minimum: Int) -> Text {
+  analysis = critpath.analyze(spans) catch problem {
+    return if "{problem}".is_empty() { "" } else { "no trace" }
+  }
+
+  simple = analysis.simplified(minimum).simplified(50)
+  is_inside = simple.timeline.all(segment => {
+    during = segment.during
+    during.has(during.start) and during.contains(during) and during.clipped_to(during).duration() > 0
+  })
+
+  "{analysis.ranking().size} {simple.ranking().size} {simple.timeline.size} {is_inside}"
+}
+
+fn main() {
+  Console.print(describe([], 5))
+  Console.print(describe([critpath.Span { id: "page", start: 0, end: 100 }], Env.args().size))
+}
+END
+done
