@@ -128,6 +128,7 @@ span by its position in your list, so you can keep names and other details in a 
 | `clocks` | Each named clock's `name` and `shift`, even if that's 0, in order of first mention |
 | `parents` | Each span's parent, which is none for the root |
 | `simplified(minimum)` | A copy with the slivers folded out of its timeline, shares and ranking |
+| `can_be_simplified()` | True, unless you've broken the timeline by hand |
 
 `analyze` fails with a `Problem` if the list isn't one tree (`no_root`, `second_root`,
 `duplicate_id`, `unknown_parent`, `own_ancestor`), if a span `ends_before_start`, or if a duration,
@@ -146,6 +147,13 @@ input. Simplifying two million segments takes under a tenth of a second.
 | A million | 1,000, drifting by up to 20 parts in a million | About a second, or 5 s if listed by host | 340 MB |
 | A million | 1,000, hardly drifting, so that few calls conflict | Up to 10 s | 410 MB |
 | A million | 1,000, in the slowest shape that's known | 16 s | |
+
+## Ruling out panics
+A program that imports the package can begin with either `must only panic explicitly` or
+`must not panic`. Under both, it can analyze, and simplify the result as often as it likes. A
+function that's handed an analysis from elsewhere has to test `analysis.can_be_simplified()` before
+it simplifies, or `require` that. Such a release proves some of the package's claims again, and may
+warn of a `slow-guard`, which is one pass over the timeline.
 
 ## How it decides
 1. **Correct the clocks.** If any span names one, see "With named clocks" below. Otherwise work from
@@ -255,6 +263,7 @@ it, which can be a parent that did nothing itself. To find the culprit, rank the
 
 `simplified` panics if you've built or edited the analysis so that its timeline has a gap, an
 overlap, an empty segment or a span with no placement, or lasts longer than an Int can hold.
+`can_be_simplified()` is false in just those cases.
 
 ## What's proved
 For every list of spans, with times anywhere in an Int's range:
@@ -357,4 +366,5 @@ does check the timeline that it's given, but one from `analyze` is proved to pas
 - That a million spans on 100 clocks, or 100,000 on 1,000, take only seconds, with conflicts,
   timeouts and drift. So do a million from 1,000 drifting hosts.
 - `Interval`'s `has` and `contains`, which some of the claims are worded with.
+- That programs which import the package can be released, under either line against panics.
 - The wording of each `Problem`, and that the examples above print what's shown.

@@ -2,6 +2,8 @@
 
 pub module
 
+// An importer with this line proves the guards again, and can't use a `proved require` that
+// compares tuples, or calls ordinary code inside an `every`. test/release.sh fails if one does.
 must not panic
 
 import ./blame { Trace }
@@ -151,6 +153,11 @@ pub fn analyze(spans: [Span]) -> Analysis fails Problem {
     report.lists_corrections(Tree(spans), result.placements, result.corrections)
   }
 
+  // This is how a caller that rules out panics knows that it can simplify the result.
+  claim if succeeds {
+    slivers.forms_timeline(result.timeline, result.placements.size)
+  }
+
   claim if succeeds { report.lists_clips(result.placements, result.clips) }
   claim if succeeds { report.lists_clocks(spans, result.placements, result.clocks) }
 
@@ -184,15 +191,19 @@ pub fn Analysis.ranking(self) -> List<Share> {
   shares.rank(@shares)
 }
 
+// Says that the timeline has no gap, overlap, empty segment or span with no placement, and that its
+// length fits in an Int. That's true of whatever `analyze` or `simplified` returns.
+pub fn Analysis.can_be_simplified(self) -> Bool { slivers.is_timeline(@timeline, @placements.size) }
+
 // Returns this analysis with its slivers folded away. Each segment that's shorter than `minimum`
 // goes to the span that by then has the time just before it, if that span was running throughout,
 // or else to its nearest ancestor that was. The shares follow the new timeline, and everything else
 // stays as it was.
 pub fn Analysis.simplified(self, minimum: Int) -> Analysis {
   // Only an analysis that was built or edited by hand can break this.
-  require slivers.is_timeline(@timeline, @placements.size)
+  require @can_be_simplified()
   claim terminates
-  claim slivers.is_timeline(result.timeline, result.placements.size)
+  claim slivers.forms_timeline(result.timeline, result.placements.size)
 
   // These two allow only one timeline.
   claim walk.covers_exactly(result.timeline, slivers.extent(@timeline))

@@ -144,7 +144,7 @@ pub spec fn is_second_step(
 
 // Says that no span ends before it starts, or lasts longer than an Int can hold.
 pub spec fn has_usable_durations(spans: [Span]) -> Bool {
-  every span in spans { 0 <= span.end - span.start <= Int.max_value() }
+  every span in spans { 0 <= span.end - span.start < 1 << 63 }
 }
 
 // Says that the recorded times of the span that this problem names are unusable, for this reason.

@@ -64,7 +64,7 @@ pub fn fold(
   placements: [Placement],
   minimum: Int,
 ) -> List<Segment> {
-  proved require is_timeline(timeline, placements.size)
+  proved require forms_timeline(timeline, placements.size)
   claim covers_exactly(result, extent(timeline)) and is_merged(result)
   claim every at, segment in timeline {
     blames(result, segment.during, holder(timeline, parents, placements, minimum, at))
@@ -142,9 +142,22 @@ fn nearest_running(
   none
 }
 
+// Says what `is_timeline` tests, for the claims that an importer's release relies on.
+pub spec fn forms_timeline(segments: [Segment], span_count: Int) -> Bool {
+  (every segment in segments {
+    segment.span < span_count and segment.during.start < segment.during.end
+  })
+    and (every i in 1..segments.size { segments[i - 1].during.end == segments[i].during.start })
+    and if segments.size > 0 {
+      0 < segments[segments.size - 1].during.end - segments[0].during.start < 1 << 63
+    }
+}
+
 // Says that the segments follow one another with no gaps or overlaps, for a time that fits in an
 // Int, and that each takes some time and belongs to one of the spans.
 pub fn is_timeline(segments: [Segment], span_count: Size) -> Bool {
+  claim result == forms_timeline(segments, span_count)
+
   if segments.is_empty() { return true }
   length = i128(segments[segments.size - 1].during.end) - segments[0].during.start
   0 < length <= Int.max_value()

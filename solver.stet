@@ -215,6 +215,7 @@ fn Solver.find_pushes(self, from: Size, to: Size, gap: i128) -> List<i128> {
 
     invariant @are_forced(pushes, to)
     invariant is_queued(queue.items(), pushes, is_final, level)
+      and is_heap(queue.items(), is_stronger)
     invariant every clock, done in is_final {
       if done { pushes[clock] >= level and @is_passed_on(pushes, clock) }
     }

@@ -17,7 +17,10 @@ data Candidate { parent: Size, span: Size, during: Interval }
 // Says that there's a placement for each span, and that each child's is inside its parent's.
 pub spec fn is_nested(spans: [Span], tree: Tree, placements: [Placement]) -> Bool {
   spans.size == tree.parents.size == placements.size and every at, parent in tree.parents {
-    if parent is some(above) { placements[above].clipped.contains(placements[at].clipped) }
+    if parent is some(above) {
+      placements[above].clipped.start <= placements[at].clipped.start
+        and placements[at].clipped.end <= placements[above].clipped.end
+    }
   }
 }
 
@@ -219,8 +222,15 @@ spec fn are_in_order(candidates: [Candidate]) -> Bool {
     every earlier in 0..later {
       a = candidates[earlier]
       b = candidates[later]
-      (a.parent, a.during.end, b.during.start, b.span)
-        <= (b.parent, b.during.end, a.during.start, a.span)
+      if a.parent != b.parent {
+        a.parent < b.parent
+      } else if a.during.end != b.during.end {
+        a.during.end < b.during.end
+      } else if a.during.start != b.during.start {
+        b.during.start < a.during.start
+      } else {
+        b.span <= a.span
+      }
     }
   }
 }

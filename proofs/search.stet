@@ -30,7 +30,7 @@ spec fn Solver.only_pushed_by(self, clock: Int, before: [i128], after: [i128]) -
 // Says that each push that isn't final is in the queue, and that none there is over `level`.
 spec fn is_queued(queue: [Push], pushes: [i128], is_final: [Bool], level: Int) -> Bool {
   pushes.size == is_final.size
-    and is_heap(queue, is_stronger)
+    and (every i in 1..queue.size { queue[i].amount <= queue[(i - 1) / 2].amount })
     and (every push in queue {
       push.clock < pushes.size and push.amount <= min(level, pushes[push.clock])
     })

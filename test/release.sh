@@ -58,3 +58,16 @@ fn main() {
 }
 END
 done
+
+# A function that's handed an analysis can't know where it came from, so it has to be able to ask.
+check 'must not panic' '1 broken' << 'END'
+fn describe(analysis: critpath.Analysis) -> Text {
+  if analysis.can_be_simplified() { "{analysis.simplified(5).timeline.size}" } else { "broken" }
+}
+
+fn main() {
+  analysis = critpath.analyze([critpath.Span { id: "page", start: 0, end: 100 }])
+  edited = critpath.Analysis { ..analysis, placements: [] }
+  Console.print("{describe(analysis)} {describe(edited)}")
+}
+END

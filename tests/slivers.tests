@@ -1,6 +1,8 @@
 // Tries folding the slivers out of a timeline.
 import critpath { Analysis, Interval, Span, analyze }
 import random
+import sim
+import tasks
 import ./model { crowded_trace, lineage, random_trace }
 
 fn root(start: Int = 0, end: Int = 100) -> Span { Span { id: "root", start, end } }
@@ -162,6 +164,17 @@ test "if parents that were written by hand lead to nobody who was running, a sli
     edited = Analysis { ..analyze(spans), parents }
     expect edited.simplified(5) == edited
   }
+}
+
+test "a timeline that was broken by hand can't be simplified" {
+  analysis = analyze([root(), child("a", 10, 20)])
+  expect analysis.can_be_simplified() and analysis.simplified(5).can_be_simplified()
+
+  var broken = analysis
+  _ = broken.timeline.remove(1)
+  expect not broken.can_be_simplified()
+  sim.allow_panics(1)
+  expect tasks.isolated(() => broken.simplified(5)) fails tasks.StopReport { .. }
 }
 
 test "a row of slivers leaves no more segments than the tree is deep" (seed: u64) {
