@@ -344,12 +344,6 @@ fn find_settled(clocks: Clocks, is_foreground: [Bool]) -> List<Bool> {
 
   var settled = List.filled_by(clocks.named.size + 1, clock => clock == clocks.named.size)
   for at, number in clocks.numbers {
-    invariant every clock, is_done in settled {
-      is_done
-        == (clock == clocks.named.size
-          or any earlier in 0..at { clocks.numbers[earlier] == clock and is_foreground[earlier] })
-    }
-
     if is_foreground[at] { settled[number] = true }
   }
 

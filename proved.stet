@@ -14,9 +14,7 @@ import ./crossings {
 }
 import ./placement { agrees_with, is_well_placed, total_shift }
 import ./report { was_corrected }
-import ./requests {
-  Request, does_as_well, is_no_worse, keeps_held, meets_in_order, moves_least, shortfall,
-}
+import ./requests { is_no_worse, keeps_held, meets_in_order, shortfall }
 import ./shape { is_one_tree }
 import ./slivers { all_were_running, holder, is_timeline, running_from, was_running }
 import ./tree { Tree, is_parent }

@@ -81,6 +81,7 @@ pub fn fold(
 
   var folded = List<Segment>()
   for done, segment in timeline {
+    // What's been folded so far already keeps each of the claims.
     invariant covers_exactly(folded, extent(timeline[..done])) and is_merged(folded)
     invariant if folded.last() is some(last) {
       last.span == holder(timeline, parents, placements, minimum, done - 1)

@@ -19,7 +19,6 @@ proof fn have_the_same_tree(a: [Span], a_tree: Tree, b: [Span], b_tree: Tree) {
   require every at, span in b { is_parent(b, span, b_tree.parents[at]) }
   claim are_alike(a, a_tree, b, b_tree)
 
-  prove every at in 0..a.size { a_tree.parents[at] == b_tree.parents[at] }
   prove every at in 0..a.size {
     is_awaited_by_root(a, a_tree, at) == is_awaited_by_root(b, b_tree, at)
   } by {
@@ -52,9 +51,6 @@ proof fn is_placed_alike(a: Trace, b: Trace, at: Int) {
   claim a.placements[at] == b.placements[at]
   decreases a.depth(at)
 
-  prove is_well_placed(a.spans, a.tree, a.placements, at),
-    is_well_placed(b.spans, b.tree, b.placements, at)
-
   if a.tree.parents[at] is some(parent) { is_placed_alike(a, b, parent) }
 }
 
@@ -81,8 +77,6 @@ proof fn have_the_same_clocks(a: Trace, a_on: Clocks, b: Trace, b_on: Clocks) {
   claim a_on.named == b_on.named and a_on.numbers == b_on.numbers
 
   have_the_same_mentions(a.spans, b.spans, a.spans.size)
-  prove every number, first in a_on.named { first == b_on.named[number] }
-  prove a_on.named == b_on.named
   prove every at in 0..a.spans.size { a_on.numbers[at] == b_on.numbers[at] } by {
     is_on_the_same_clock(a, a_on, b, b_on, at)
   }
@@ -106,23 +100,7 @@ proof fn ask_the_same(a: Trace, a_on: Clocks, b: Trace, b_on: Clocks, end: Int) 
   claim end_requests(a.spans, a.tree, a_on, :foreground, end)
     == end_requests(b.spans, b.tree, b_on, :foreground, end)
 
-  if 0 < end <= a.spans.size {
-    ask_the_same(a, a_on, b, b_on, end - 1)
-    is_heard_in_both(a, a_on, b, b_on, end - 1)
-  }
-}
-
-proof fn is_heard_in_both(a: Trace, a_on: Clocks, b: Trace, b_on: Clocks, at: Int) {
-  spec heard = heard_from(a.spans, a.tree, a_on, :foreground, at)
-
-  require are_alike(a.spans, a.tree, b.spans, b.tree),
-    a_on.numbers == b_on.numbers,
-    0 <= at < a.spans.size
-
-  claim heard == heard_from(b.spans, b.tree, b_on, :foreground, at)
-  claim if heard is some(parent) {
-    a.spans[at] == b.spans[at] and a.spans[parent] == b.spans[parent]
-  }
+  if 0 < end <= a.spans.size { ask_the_same(a, a_on, b, b_on, end - 1) }
 }
 
 proof fn first_steps_agree(
@@ -141,27 +119,12 @@ proof fn first_steps_agree(
   claim a_first == b_first
 
   ask_the_same(a, a_on, b, b_on, a.spans.size)
-  prove every at in 0..a.spans.size {
-    heard = heard_from(a.spans, a.tree, a_on, :foreground, at)
-    heard == heard_from(b.spans, b.tree, b_on, :foreground, at)
-      and if heard is some(parent) {
-        a.spans[at] == b.spans[at] and a.spans[parent] == b.spans[parent]
-      }
-  } by {
-    is_heard_in_both(a, a_on, b, b_on, at)
-  }
 
-  prove all_plausible(a.spans, a.tree, a_on, :foreground)
-    == all_plausible(b.spans, b.tree, b_on, :foreground)
   if not all_plausible(a.spans, a.tree, a_on, :foreground) {
     // The four rules leave only one choice. Neither can be the first to do worse by a request.
     spec asked = all_requests(a.spans, a.tree, a_on, :foreground)
-    prove asked == all_requests(b.spans, b.tree, b_on, :foreground)
     prove meets_in_order(asked, a_first), meets_in_order(asked, b_first)
     prove every request in asked { shortfall(request, a_first) == shortfall(request, b_first) }
-    prove does_as_well(asked, asked.size, a_first, b_first),
-      does_as_well(asked, asked.size, b_first, a_first)
-    prove every clock, shift in a_first { shift == b_first[clock] }
   }
 }
 
@@ -202,7 +165,6 @@ proof fn is_shifted_alike(
 
   prove settled_clocks(a.spans, a.tree, a_on)[a_on.numbers[at]],
     settled_clocks(b.spans, b.tree, b_on)[b_on.numbers[at]]
-  prove shift_of(a_on, a_shifts, at) == shift_of(b_on, b_shifts, at)
 
   if a.tree.parents[at] is some(parent) {
     is_shifted_alike(a, a_on, a_shifts, b, b_on, b_shifts, parent)
@@ -218,14 +180,7 @@ proof fn follow_the_same_child(a: Trace, b: Trace, at: Int, reached: Int) {
       and if a.counts(child, at, reached) {
         a.start(child) == b.start(child) and a.end(child) == b.end(child)
       }
-  } by {
-    if a.parent(child) == some(at) and a.spans[child].is_awaited {
-      prove is_awaited_by_root(a.spans, a.tree, child)
-    }
   }
-
-  if a.followed(at, reached) is some(child) { prove b.is_best(child, at, reached) }
-  if b.followed(at, reached) is some(child) { prove a.is_best(child, at, reached) }
 }
 
 proof fn blame_alike(a: Trace, b: Trace, at: Int, reached: Int, tick: Int) {
@@ -235,7 +190,6 @@ proof fn blame_alike(a: Trace, b: Trace, at: Int, reached: Int, tick: Int) {
 
   follow_the_same_child(a, b, at, reached)
   if a.followed(at, reached) is some(child) {
-    prove is_awaited_by_root(a.spans, a.tree, child)
     if tick < a.end(child) {
       if tick >= a.start(child) {
         blame_alike(a, b, child, a.end(child), tick)
@@ -258,7 +212,6 @@ proof fn timelines_agree(a: Trace, a_line: [Segment], b: Trace, b_line: [Segment
   require are_placed_alike(a, b), is_its_timeline(a, a_line), is_its_timeline(b, b_line)
   claim a_line == b_line
 
-  prove is_awaited_by_root(a.spans, a.tree, a.tree.root)
   prove every tick: Int { a.culprit(tick) == b.culprit(tick) } by {
     blame_alike(a, b, a.tree.root, a.end(a.tree.root), tick)
   }
@@ -267,10 +220,6 @@ proof fn timelines_agree(a: Trace, a_line: [Segment], b: Trace, b_line: [Segment
     step < a_line.size and step < b_line.size and a_line[step] == b_line[step]
   } by {
     segments_agree(a, a_line, b, b_line, step)
-  }
-
-  if a_line.size != b_line.size {
-    segments_agree(a, a_line, b, b_line, min(a_line.size, b_line.size))
   }
 }
 
@@ -285,8 +234,6 @@ proof fn segments_agree(a: Trace, a_line: [Segment], b: Trace, b_line: [Segment]
   if step > 0 { segments_agree(a, a_line, b, b_line, step - 1) }
   if step < a_line.size { ends_inside(a_line, a.placements[a.tree.root].clipped, step) }
   if step < b_line.size { ends_inside(b_line, b.placements[b.tree.root].clipped, step) }
-  prove step < a_line.size and step < b_line.size
-  prove a_line[step].during.start == b_line[step].during.start
   prove a.culprit(a_line[step].during.start) == a_line[step].span,
     b.culprit(b_line[step].during.start) == b_line[step].span
 

@@ -58,6 +58,4 @@ proof fn merging_keeps_the_best(
   prove every count in 0..=requests.size {
     if does_as_well(requests, count, other, shifts) { does_as_well(merged, count, rival, found) }
   }
-
-  prove if is_no_later(other, shifts) { is_no_later(rival, found) }
 }

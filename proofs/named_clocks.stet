@@ -55,7 +55,6 @@ proof fn second_step_fits(
   fitting_meets_requests(spans, tree, on, :everything, other, spans.size)
   if not all_plausible(spans, tree, on, :everything) {
     prove is_no_worse(asked, chosen, other)
-    prove every request in asked { shortfall(request, chosen) == 0 }
     fitting_meets_requests(spans, tree, on, :everything, chosen, spans.size)
   }
 }
