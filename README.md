@@ -144,7 +144,7 @@ input. Simplifying two million segments takes under a tenth of a second.
 | A million | None | About half a second | 330 MB |
 | A million | 100 | Under a second | 340 MB |
 | 10,000 | 1,000 | Under a quarter of a second | |
-| A million | 1,000, drifting by up to 20 parts in a million | About a second, or 5 s if listed by host | 340 MB |
+| A million | 1,000, drifting by up to 20 parts in a million | 1 s, or 5 s if listed by host | 340 MB |
 | A million | 1,000, hardly drifting, so that few calls conflict | Up to 10 s | 410 MB |
 | A million | 1,000, in the slowest shape that's known | 16 s | |
 
@@ -297,6 +297,7 @@ corrected and clipped times.
   moves.
 - Each span is clipped to exactly the part that's inside its clipped parent. Every clip and every
   correction is reported once with its amount, in the order of your list, and nothing else is.
+- `parents` has the position of the span that each one names as its parent.
 - Each of `shares` is that span's time in the timeline, and they add up to the root's duration.
 - `ranking()` has each span that got any blame once, with its share and that share's fraction of the
   total. Larger shares come first, and equal ones are in the order of your list.
@@ -331,7 +332,8 @@ When that analysis is simplified, with any minimum:
   add up to the root's duration. `ranking()` follows those shares as above.
 - Time in a segment that's at least the minimum stays with its span.
 - Work that wasn't awaited never gets the blame, and a span is only blamed for time inside its
-  clipped times. The other promises about who is blamed are only for the original.
+  clipped times, however often you simplify. The other promises about who is blamed are only for the
+  original.
 - Everything else is unchanged. A minimum of 1 or less changes nothing at all.
 
 The claims are on `analyze`, `ranking` and `simplified` in critpath.stet, on `find_shifts` in
@@ -366,5 +368,6 @@ does check the timeline that it's given, but one from `analyze` is proved to pas
 - That a million spans on 100 clocks, or 100,000 on 1,000, take only seconds, with conflicts,
   timeouts and drift. So do a million from 1,000 drifting hosts.
 - `Interval`'s `has` and `contains`, which some of the claims are worded with.
+- That a row of slivers, however long, leaves no more segments than the tree is deep.
 - That programs which import the package can be released, under either line against panics.
 - The wording of each `Problem`, and that the examples above print what's shown.

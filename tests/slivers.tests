@@ -155,6 +155,12 @@ test "a short gap between two long calls stays with their parent" {
   expect analysis.timeline.size == 400 and analysis.simplified(5) == analysis
 }
 
+test "a large minimum can change who ranks first, as README.md warns" {
+  analysis = analyze([root(0, 500), child("query", 0, 100)] + lookups_from(100))
+  expect analysis.ranking()[0].span == 1 and analysis.shares[0] == 0
+  expect analysis.simplified(5).ranking()[0].span == 0
+}
+
 test "if parents that were written by hand lead to nobody who was running, a sliver keeps its span" {
   spans = [root(), child("a", 0, 50), child("b", 50, 53), child("c", 53, 100)]
   missing: List<Size?> = []
