@@ -369,5 +369,6 @@ does check the timeline that it's given, but one from `analyze` is proved to pas
   timeouts and drift. So do a million from 1,000 drifting hosts.
 - `Interval`'s `has` and `contains`, which some of the claims are worded with.
 - That a row of slivers, however long, leaves no more segments than the tree is deep.
-- That programs which import the package can be released, under either line against panics.
+- That programs which import the package can be released, under either line against panics. That's
+  slow/release.sh, which takes over a minute, so it's run by hand.
 - The wording of each `Problem`, and that the examples above print what's shown.

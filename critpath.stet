@@ -3,7 +3,7 @@
 pub module
 
 // An importer with this line proves the guards again, and can't use a `proved require` that
-// compares tuples, or calls ordinary code inside an `every`. test/release.sh fails if one does.
+// compares tuples, or calls ordinary code inside an `every`. slow/release.sh fails if one does.
 must not panic
 
 import ./blame { Trace }
