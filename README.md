@@ -192,7 +192,7 @@ background, and settles each clock that has any span which isn't. The second tak
 crossings, with those clocks held where they are, and settles the other clocks.
 
 1. If every crossing is plausible by the table above, with it and its parent as recorded, nothing
-   moves.
+   moves. The second step goes by the recorded times too, and not by where the first put them.
 2. Otherwise each crossing asks not to begin before its parent. Each awaited one also asks not to
    end after its parent, however long it is.
 3. Take every request about a start, in list order, and then every request about an end, in list
