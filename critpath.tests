@@ -250,3 +250,24 @@ test "everything that's clipped is reported, even if it wasn't awaited or took n
   expect analysis.corrections == [Correction { span: 1, shift: 10 }]
   expect analysis.clips.map(clip => (clip.span, clip.lost)) == [(1, 200), (2, 50), (3, 30), (4, 0)]
 }
+
+test "a tick of overlap can hand the blame to a sibling that ran alongside, as README.md warns" {
+  others = [child("c", "root", 400, 900), child("b", "root", 900, 1000)]
+  expect path([root(0, 1000), child("a", "root", 0, 901)] + others)
+    == "root 0..400, c 400..900, b 900..1000"
+  expect path([root(0, 1000), child("a", "root", 0, 900)] + others) == "a 0..900, b 900..1000"
+}
+
+test "a span that ends at the largest Int is refused once it has to move, as README.md warns" {
+  above: List<Span> = [root(1000, 2000), child("api", "root", 999, 1900)]
+  expect analyze(above + [background("job", "api", 1500, Int.max_value())]) fails :out_of_range(
+    "job"
+  )
+
+  spans = above + [background("job", "api", 1500, 2500)]
+  expect path(spans) == "api 1000..1901, root 1901..2000"
+
+  analysis = analyze(spans)
+  expect analysis.corrections == [Correction { span: 1, shift: 1 }]
+  expect analysis.clips == [Clip { span: 2, lost: 600 }]
+}

@@ -72,3 +72,24 @@ fn main() {
   Console.print("{describe(analysis)} {describe(edited)}")
 }
 END
+
+# An analysis refers to spans by position, so a caller has to be able to prove that each is in range.
+check 'must not panic' 'page page page 100 0' << 'END'
+fn describe(spans: [critpath.Span]) -> Text {
+  analysis = critpath.analyze(spans) catch _ { return "no trace" }
+  var words = List<Text>()
+  for segment in analysis.timeline { words.push(spans[segment.span].id) }
+  for segment in analysis.simplified(5).timeline { words.push(spans[segment.span].id) }
+  for share in analysis.ranking() { words.push(spans[share.span].id) }
+  for moved in analysis.corrections { words.push(spans[moved.span].id) }
+  for clip in analysis.clips { words.push(spans[clip.span].id) }
+  for at in 0..spans.size {
+    words.push("{analysis.shares[at]} {analysis.placements[at].shift}")
+    if analysis.parents[at] is some(parent) { words.push(spans[parent].id) }
+  }
+
+  words.join(" ")
+}
+
+fn main() { Console.print(describe([critpath.Span { id: "page", start: 0, end: 100 }])) }
+END

@@ -207,3 +207,48 @@ test "a clock that only has background work moves, so that its parent's needn't"
   expect path(spans) == "root 0..100, api 100..1000"
   expect clips(spans) == ""
 }
+
+test "the second step judges what's plausible by the recorded times" {
+  spans: List<Span> = [
+    root(0, 1000, "web"),
+    background("job", "root", 200, 400),
+    child("call", "job", 300, 900, "smtp"),
+  ]
+
+  expect clocks(spans) == "web 0, smtp 0" and clips(spans) == "call 500"
+
+  // The first step puts this call inside the root, but as recorded it's still implausible.
+  skewed = spans + [child("api", "root", 5000, 5900, "app")]
+  expect clocks(skewed) == "web 0, smtp -100, app -4900" and clips(skewed) == "call 400"
+  expect path(skewed) == "root 0..100, api 100..1000"
+}
+
+test "a background call back to the root's clock stays put, and its parent moves" {
+  spans = [
+    root(0, 1000, "web"),
+    background("job", "root", 9000, 9100, "queue"),
+    child("back", "job", 300, 350, "web"),
+  ]
+
+  expect clocks(spans) == "web 0, queue -8700" and corrections(spans) == "job -8700, back 0"
+  expect clips(spans) == ""
+  expect path(spans) == "root 0..1000"
+}
+
+test "the root isn't background, even if it's marked as not awaited" {
+  spans = [
+    Span { ..root(0, 1000, "web"), is_awaited: false },
+    child("a", "root", 5000, 5400, "db"),
+    background("pool", "root", -50, -40, "db"),
+  ]
+
+  expect clocks(spans) == "web 0, db -4400" and corrections(spans) == "a -4400, pool -4400"
+  expect clips(spans) == "pool 10"
+  expect path(spans) == "root 0..600, a 600..1000"
+}
+
+test "the empty text names a clock, which isn't that of a root that names none" {
+  spans = [root(0, 100), child("a", "root", 500, 520, "")]
+  expect analyze(spans).clocks.map(clock => (clock.name, clock.shift)) == [("", -420)]
+  expect path(spans) == "root 0..80, a 80..100"
+}

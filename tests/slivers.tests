@@ -199,3 +199,16 @@ test "a row of slivers leaves no more segments than the tree is deep" (seed: u64
     }
   }
 }
+
+test "simplifying twice isn't the same as simplifying once, and neither changes the parents" {
+  spans = [child("q", 130, 133, "a"), root(0, 200), child("a", 100, 160)]
+  original = analyze(spans)
+  twice = original.simplified(5).simplified(50)
+  once = original.simplified(50)
+  expect path(spans, twice) == "root 0..100, a 100..160, root 160..200"
+  expect path(spans, once) == "root 0..200"
+
+  expect original.parents == [some(2), none, some(1)]
+  expect original.simplified(5).parents == original.parents
+  expect twice.parents == original.parents and once.parents == original.parents
+}
