@@ -9,6 +9,7 @@ must not panic
 import ./blame { Trace }
 import ./clocks { Clocks, names_a_clock }
 import ./crossings { find_shifts }
+import ./inference
 import ./interval
 import ./placement
 import ./report
@@ -119,7 +120,7 @@ pub fn analyze(spans: [Span]) -> Analysis fails Problem {
 
   claim if succeeds and not names_a_clock(spans) {
     every at in 0..spans.size {
-      placement.is_well_placed(spans, Tree(spans), result.placements, at)
+      inference.is_well_placed(spans, Tree(spans), result.placements, at)
     }
   }
 

@@ -4,10 +4,9 @@ part proofs/first_step
 
 import ./background { find_foreground, is_awaited_by_root }
 import ./clocks { Clocks }
+import ./inference { is_plausible }
 import ./interval { Interval }
-import ./placement {
-  Placement, is_in_range, is_plausible, is_rigid_move, place_root, recorded_interval,
-}
+import ./placement { Placement, is_in_range, is_rigid_move, place_root, recorded_interval }
 import ./requests {
   Request, choose_around, choose_shifts, does_as_well, is_best_around, keeps_held, meets_in_order,
   moves_least,

@@ -12,7 +12,7 @@ import ./crossings {
   Step, all_plausible, all_requests, end_requests, find_shifts, follow_rules, has_usable_shifts,
   heard_from, is_first_step, is_placed, settled_clocks, shift_of, start_requests,
 }
-import ./placement { agrees_with, is_well_placed, total_shift }
+import ./inference { agrees_with, is_well_placed, total_shift }
 import ./report { was_corrected }
 import ./requests { is_no_worse, keeps_held, meets_in_order, shortfall }
 import ./shape { is_one_tree }
