@@ -70,6 +70,12 @@ pub spec fn is_on_its_clock(
     }
 }
 
+// Returns the shift of the span at `at`, given one for each clock.
+pub spec fn shift_of(clocks: Clocks, shifts: [i128], at: Int) -> Int {
+  number = clocks.numbers.get(at) else return 0
+  shifts.get(number) else 0
+}
+
 pub fn Clocks.new(spans: [Span], tree: Tree) -> Clocks fails Problem {
   proved require tree.parents.size == spans.size
   claim succeeds == are_few_enough(spans)

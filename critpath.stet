@@ -54,7 +54,9 @@ pub fn analyze(spans: [Span]) -> Analysis fails Problem {
 
   // Just the valid traces are accepted, and a refusal names a fault that the trace really has.
   claim if not names_a_clock(spans) {
-    succeeds == (shape.is_one_tree(spans) and placement.has_usable_times(spans, Tree(spans)))
+    succeeds
+      == (shape.is_one_tree(spans)
+        and placement.has_usable_times(spans, Tree(spans), Clocks(spans, Tree(spans)), none))
   }
 
   claim if names_a_clock(spans) {
@@ -62,8 +64,9 @@ pub fn analyze(spans: [Span]) -> Analysis fails Problem {
       == (shape.is_one_tree(spans)
         and clocks.are_few_enough(spans)
         and crossings.has_usable_durations(spans)
-        and crossings.has_usable_shifts(
+        and placement.has_usable_times(
           spans,
+          Tree(spans),
           Clocks(spans, Tree(spans)),
           find_shifts(spans, Tree(spans), Clocks(spans, Tree(spans))),
         ))
@@ -73,14 +76,14 @@ pub fn analyze(spans: [Span]) -> Analysis fails Problem {
     if not shape.is_one_tree(spans) {
       shape.has_bad_shape(spans, problem)
     } else if not names_a_clock(spans) {
-      placement.has_bad_times(spans, Tree(spans), problem)
+      placement.has_bad_times(spans, Tree(spans), Clocks(spans, Tree(spans)), none, problem)
     } else if not clocks.are_few_enough(spans) {
       clocks.has_too_many(spans, problem)
     } else if not crossings.has_usable_durations(spans) {
       crossings.has_bad_duration(spans, problem)
     } else {
       on = Clocks(spans, Tree(spans))
-      crossings.has_bad_shift(spans, on, find_shifts(spans, Tree(spans), on), problem)
+      placement.has_bad_times(spans, Tree(spans), on, find_shifts(spans, Tree(spans), on), problem)
     }
   }
 
@@ -129,12 +132,12 @@ pub fn analyze(spans: [Span]) -> Analysis fails Problem {
     shifts = find_shifts(spans, Tree(spans), on)
     crossings.follow_rules(spans, Tree(spans), on, shifts) and every at in 0..spans.size {
       clocks.is_on_its_clock(spans, Tree(spans), on.named, on.numbers, at)
-        and crossings.is_placed(
+        and placement.is_placed(
           spans,
           Tree(spans),
           result.placements,
           at,
-          crossings.shift_of(on, shifts, at),
+          clocks.shift_of(on, shifts, at),
         )
     }
   }
@@ -164,12 +167,8 @@ pub fn analyze(spans: [Span]) -> Analysis fails Problem {
 
   tree = Tree(spans)
   on_clocks = Clocks(spans, tree)
-  placements = if on_clocks.named.is_empty() {
-    placement.place_all(spans, tree)
-  } else {
-    crossings.place_by_clock(spans, tree, on_clocks, find_shifts(spans, tree, on_clocks))
-  }
-
+  shifts = if on_clocks.named.is_empty() { none } else { find_shifts(spans, tree, on_clocks) }
+  placements = placement.place_all(spans, tree, on_clocks, shifts)
   timeline = walk.find_timeline(spans, tree, placements)
   Analysis {
     shares: shares.add_up(timeline, spans.size, proof_only(placements[tree.root].clipped)),

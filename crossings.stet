@@ -1,4 +1,4 @@
-// Places the spans of a trace that names its clocks. Each clock moves as one, by an amount that
+// Chooses the shifts of a trace that names its clocks. Each clock moves as one, by an amount that
 // only the crossings decide. Those are the children that are on another clock than their parents.
 part proofs/first_step
 
@@ -6,7 +6,7 @@ import ./background { find_foreground, is_awaited_by_root }
 import ./clocks { Clocks }
 import ./inference { is_plausible }
 import ./interval { Interval }
-import ./placement { Placement, is_in_range, is_rigid_move, place_root, recorded_interval }
+import ./placement { recorded_interval }
 import ./requests {
   Request, choose_around, choose_shifts, does_as_well, is_best_around, keeps_held, meets_in_order,
   moves_least,
@@ -155,83 +155,6 @@ pub spec fn has_bad_duration(spans: [Span], problem: Problem) -> Bool {
     }
     else => false
   }
-}
-
-pub spec fn shift_of(clocks: Clocks, shifts: [i128], at: Int) -> Int {
-  number = clocks.numbers.get(at) else return 0
-  shifts.get(number) else 0
-}
-
-// Says that every span's shift and corrected times fit in an Int.
-pub spec fn has_usable_shifts(spans: [Span], clocks: Clocks, shifts: [i128]) -> Bool {
-  every at, span in spans { is_in_range(span, shift_of(clocks, shifts, at)) }
-}
-
-// Says that those of the span that this problem names don't.
-pub spec fn has_bad_shift(spans: [Span], clocks: Clocks, shifts: [i128], problem: Problem) -> Bool {
-  problem is :out_of_range(id) and any at, span in spans {
-    span.id == id and not is_in_range(span, shift_of(clocks, shifts, at))
-  }
-}
-
-// Says that the span at `at` was only moved, by `shift`, and then clipped to its parent.
-pub spec fn is_placed(
-  spans: [Span],
-  tree: Tree,
-  placements: [Placement],
-  at: Int,
-  shift: Int,
-) -> Bool {
-  spans.size == tree.parents.size == placements.size
-    and 0 <= at < spans.size
-    and placements[at].shift == shift
-    and is_rigid_move(spans[at], placements[at])
-    and if tree.parents[at] is some(parent) {
-      placements[at].clipped == placements[at].corrected.clipped_to(placements[parent].clipped)
-    } else {
-      shift == 0 and placements[at].clipped == placements[at].corrected
-    }
-}
-
-// Returns a placement for each span, in the same order.
-pub fn place_by_clock(spans: [Span], tree: Tree, clocks: Clocks, shifts: [i128]) -> List<Placement>
-    fails Problem {
-  proved require spans.size == tree.parents.size == clocks.numbers.size
-    and has_usable_durations(spans)
-  proved require shifts.size == clocks.named.size + 1 and shifts[clocks.numbers[tree.root]] == 0
-  claim succeeds == has_usable_shifts(spans, clocks, shifts)
-  claim if fails problem { has_bad_shift(spans, clocks, shifts, problem) }
-  claim if succeeds { result.size == spans.size }
-  claim if succeeds {
-    every at in 0..spans.size {
-      is_placed(spans, tree, result, at, shift_of(clocks, shifts, at))
-    }
-  }
-
-  // Every placement but the root's is replaced below.
-  var placements = List.filled(spans.size, place_root(spans[tree.root]))
-  order = tree.parents_first()
-  for done, at in order {
-    invariant is_placed(spans, tree, placements, tree.root, 0)
-    invariant every step in 0..done {
-      is_placed(spans, tree, placements, order[step], shift_of(clocks, shifts, order[step]))
-    }
-
-    if tree.parents[at] is some(parent) {
-      placements[at] = place_shifted(spans[at], shifts[clocks.numbers[at]], placements[parent])
-    }
-  }
-
-  placements
-}
-
-fn place_shifted(span: Span, wide_shift: i128, parent: Placement) -> Placement fails Problem {
-  recorded = recorded_interval(span)
-  shift = Int.of(wide_shift) else fail Problem.out_of_range(span.id)
-  start = recorded.start.checked_add(shift) else fail Problem.out_of_range(span.id)
-  end = recorded.end.checked_add(shift) else fail Problem.out_of_range(span.id)
-  corrected = Interval { start, end }
-  Placement { shift, corrected, clipped: corrected.clipped_to(parent.clipped) }
 }
 
 // Returns each clock's shift, which may not fit in an Int.

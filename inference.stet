@@ -1,6 +1,6 @@
 // Infers a child's shift from its times and its parent's, for a trace that names no clock.
 import ./interval { Interval }
-import ./placement { Placement, is_rigid_move }
+import ./placement { Placement, is_placed }
 import ./span { Span }
 import ./tree { Tree }
 
@@ -41,22 +41,16 @@ pub spec fn total_shift(spans: [Span], tree: Tree, at: Int) -> Int {
 
 // Says all that's promised of the span at `at`.
 pub spec fn is_well_placed(spans: [Span], tree: Tree, placements: [Placement], at: Int) -> Bool {
-  spans.size == tree.parents.size == placements.size
-    and 0 <= at < spans.size
-    and is_rigid_move(spans[at], placements[at])
+  placed = placements.get(at) else return false
+  is_placed(spans, tree, placements, at, placed.shift)
     and if tree.parents[at] is some(parent) {
-      placements[at].shift == shift_by_rule(spans[at], spans[parent], placements[parent].shift)
-        and is_corrected(spans[at], placements[at], placements[parent])
-        and stops_at_edge(spans[at], placements[at], placements[parent])
-        and assumes_least_error(spans[at], placements[at], placements[parent])
-        and stays_near(spans[at], spans[parent], placements[at], placements[parent])
-        and placements[at].clipped
-          == placements[at].corrected.clipped_to(placements[parent].clipped)
-        and if agrees_with(spans[at], spans[parent]) {
-          placements[at].shift == placements[parent].shift
-        }
-    } else {
-      placements[at].shift == 0 and placements[at].clipped == placements[at].corrected
+      above = placements[parent]
+      placed.shift == shift_by_rule(spans[at], spans[parent], above.shift)
+        and is_corrected(spans[at], placed, above)
+        and stops_at_edge(spans[at], placed, above)
+        and assumes_least_error(spans[at], placed, above)
+        and stays_near(spans[at], spans[parent], placed, above)
+        and if agrees_with(spans[at], spans[parent]) { placed.shift == above.shift }
     }
 }
 
@@ -113,8 +107,8 @@ pub spec fn distance(time: Int, start: Int, end: Int) -> Int {
   max(0, max(start - time, time - end))
 }
 
-// Returns none if the shift doesn't fit in an Int.
-pub fn infer_shift(child: Interval, is_awaited: Bool, parent: Placement) -> Int? {
+// Returns the child's shift, which may not fit in an Int.
+pub fn infer_shift(child: Interval, is_awaited: Bool, parent: Placement) -> i128 {
   around = parent.corrected
 
   // A child is taken to be on its parent's clock, so that a branch moves as one.
@@ -128,14 +122,14 @@ pub fn infer_shift(child: Interval, is_awaited: Bool, parent: Placement) -> Int?
     return 0
   }
 
-  if not is_awaited or child.duration() > around.duration() { return Int.of(to_start) }
+  if not is_awaited or child.duration() > around.duration() { return to_start }
 
   // Otherwise it moves only as far as it has to, since nothing says how much further it really was.
   // The two clocks may put it on opposite sides of its parent, so it goes by the one that's nearer.
   to_end = i128(around.end) - child.end
   by_parent = i128(parent.shift).clamp(to_start, to_end)
   by_root = i128(0).clamp(to_start, to_end)
-  Int.of(if by_root.abs() < (by_parent - parent.shift).abs() { by_root } else { by_parent })
+  if by_root.abs() < (by_parent - parent.shift).abs() { by_root } else { by_parent }
 }
 
 // Says whether a child could really have run when it would be after this shift.

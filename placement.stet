@@ -1,5 +1,7 @@
-// Puts every span on the root's clock, and clips it to its parent.
-import ./inference { infer_shift, is_well_placed, shift_by_rule, total_shift }
+// Moves every span onto the root's clock, and clips it to its parent. If the trace names clocks,
+// each span gets its clock's shift. Otherwise each child's is inferred once its parent is placed.
+import ./clocks { Clocks, shift_of }
+import ./inference { infer_shift, is_well_placed, total_shift }
 import ./interval { Interval }
 import ./span { Problem, Span }
 import ./tree { Tree }
@@ -15,13 +17,43 @@ pub data Placement {
 }
 
 // Says that a span was only moved, and by the amount that's reported.
-pub spec fn is_rigid_move(span: Span, placed: Placement) -> Bool {
+spec fn is_rigid_move(span: Span, placed: Placement) -> Bool {
   placed.corrected.start == span.start + placed.shift
     and placed.corrected.end - placed.corrected.start == span.end - span.start
 }
 
+// Says that the span at `at` was only moved, by `shift`, and then clipped to its parent.
+pub spec fn is_placed(
+  spans: [Span],
+  tree: Tree,
+  placements: [Placement],
+  at: Int,
+  shift: Int,
+) -> Bool {
+  spans.size == tree.parents.size == placements.size
+    and 0 <= at < spans.size
+    and placements[at].shift == shift
+    and is_rigid_move(spans[at], placements[at])
+    and if tree.parents[at] is some(parent) {
+      placements[at].clipped == placements[at].corrected.clipped_to(placements[parent].clipped)
+    } else {
+      shift == 0 and placements[at].clipped == placements[at].corrected
+    }
+}
+
+// Returns the shift that the span at `at` should get, which may not fit in an Int.
+pub spec fn due_shift(
+  spans: [Span],
+  tree: Tree,
+  clocks: Clocks,
+  by_clock: List<i128>?,
+  at: Int,
+) -> Int {
+  if by_clock is some(shifts) { shift_of(clocks, shifts, at) } else { total_shift(spans, tree, at) }
+}
+
 // Says that a span's duration, its shift and its corrected times each fit in an Int.
-pub spec fn is_in_range(span: Span, shift: Int) -> Bool {
+spec fn is_in_range(span: Span, shift: Int) -> Bool {
   span.end - span.start <= Int.max_value()
     and Int.min_value() <= shift <= Int.max_value()
     and Int.min_value() <= span.start + shift
@@ -29,52 +61,95 @@ pub spec fn is_in_range(span: Span, shift: Int) -> Bool {
 }
 
 // Says that no span ends before it starts, and that every answer fits in an Int.
-pub spec fn has_usable_times(spans: [Span], tree: Tree) -> Bool {
+pub spec fn has_usable_times(
+  spans: [Span],
+  tree: Tree,
+  clocks: Clocks,
+  by_clock: List<i128>?,
+) -> Bool {
   every at, span in spans {
-    span.start <= span.end and is_in_range(span, total_shift(spans, tree, at))
+    span.start <= span.end and is_in_range(span, due_shift(spans, tree, clocks, by_clock, at))
   }
 }
 
 // Says that the times of the span that this problem names are unusable, for this very reason.
-pub spec fn has_bad_times(spans: [Span], tree: Tree, problem: Problem) -> Bool {
+pub spec fn has_bad_times(
+  spans: [Span],
+  tree: Tree,
+  clocks: Clocks,
+  by_clock: List<i128>?,
+  problem: Problem,
+) -> Bool {
   match problem {
     :ends_before_start(id) => any span in spans { span.id == id and span.end < span.start }
     :out_of_range(id) => any at, span in spans {
-      span.id == id and not is_in_range(span, total_shift(spans, tree, at))
+      span.id == id and not is_in_range(span, due_shift(spans, tree, clocks, by_clock, at))
     }
     else => false
   }
 }
 
-// Returns a placement for each span, in the same order. It's for a trace that names no clock.
-pub fn place_all(spans: [Span], tree: Tree) -> List<Placement> fails Problem {
-  proved require tree.parents.size == spans.size
+// Returns a placement for each span, in the same order. `by_clock` has each clock's shift, and is
+// none if the trace names no clock.
+pub fn place_all(
+  spans: [Span],
+  tree: Tree,
+  clocks: Clocks,
+  by_clock: List<i128>?,
+) -> List<Placement> fails Problem {
+  proved require spans.size == tree.parents.size == clocks.numbers.size
+  proved require if by_clock is some(shifts) {
+    shifts.size == clocks.named.size + 1 and shifts[clocks.numbers[tree.root]] == 0
+  }
+
+  claim succeeds == has_usable_times(spans, tree, clocks, by_clock)
+  claim if fails problem { has_bad_times(spans, tree, clocks, by_clock, problem) }
   claim if succeeds { result.size == spans.size }
   claim if succeeds {
+    every at in 0..spans.size {
+      is_placed(spans, tree, result, at, due_shift(spans, tree, clocks, by_clock, at))
+    }
+  }
+
+  claim if succeeds and by_clock is none {
     every at in 0..spans.size { is_well_placed(spans, tree, result, at) }
   }
 
-  claim succeeds == has_usable_times(spans, tree)
-  claim if fails problem { has_bad_times(spans, tree, problem) }
-
   // Every placement but the root's is replaced below.
-  var placements = List.filled(spans.size, place_root(spans[tree.root]))
+  whole = recorded_interval(spans[tree.root])
+  var placements = List.filled(spans.size, Placement { shift: 0, corrected: whole, clipped: whole })
   order = tree.parents_first()
   for done, at in order {
-    invariant is_well_placed(spans, tree, placements, tree.root)
-    invariant every step in 0..done { is_well_placed(spans, tree, placements, order[step]) }
+    invariant is_placed(spans, tree, placements, tree.root, 0)
     invariant every step in 0..done {
-      placements[order[step]].shift == total_shift(spans, tree, order[step])
+      is_placed(
+        spans,
+        tree,
+        placements,
+        order[step],
+        due_shift(spans, tree, clocks, by_clock, order[step]),
+      )
     }
 
-    if tree.parents[at] is some(parent) {
-      // The parent has its right shift already, so an overflow here is really this span's.
-      prove is_well_placed(spans, tree, placements, parent)
-      prove placements[parent].shift == total_shift(spans, tree, parent)
-      prove total_shift(spans, tree, at)
-        == shift_by_rule(spans[at], spans[parent], placements[parent].shift)
-      placements[at] = place_child(spans[at], placements[parent])
+    parent = tree.parents[at] else continue
+    recorded = recorded_interval(spans[at])
+    shift = if by_clock is some(shifts) {
+      shifts[clocks.numbers[at]]
+    } else {
+      infer_shift(recorded, spans[at].is_awaited, placements[parent])
     }
+
+    // The parent has its right shift already, so an overflow here is really this span's.
+    prove is_placed(
+      spans,
+      tree,
+      placements,
+      parent,
+      due_shift(spans, tree, clocks, by_clock, parent),
+    )
+    prove shift == due_shift(spans, tree, clocks, by_clock, at)
+    placements[at] =
+      place_child(recorded, shift, placements[parent]) else fail Problem.out_of_range(spans[at].id)
   }
 
   placements
@@ -86,15 +161,11 @@ pub fn recorded_interval(span: Span) -> Interval fails Problem {
   Interval { start: span.start, end: span.end }
 }
 
-pub fn place_root(span: Span) -> Placement fails Problem {
-  recorded = recorded_interval(span)
-  Placement { shift: 0, corrected: recorded, clipped: recorded }
-}
-
-fn place_child(span: Span, parent: Placement) -> Placement fails Problem {
-  recorded = recorded_interval(span)
-  shift = infer_shift(recorded, span.is_awaited, parent) else fail Problem.out_of_range(span.id)
-  end = recorded.end.checked_add(shift) else fail Problem.out_of_range(span.id)
-  corrected = Interval { start: recorded.start + shift, end }
+// Returns none if the shift or a corrected time doesn't fit in an Int.
+fn place_child(recorded: Interval, wide_shift: i128, parent: Placement) -> Placement? {
+  shift = try Int.of(wide_shift)
+  start = try recorded.start.checked_add(shift)
+  end = try recorded.end.checked_add(shift)
+  corrected = Interval { start, end }
   Placement { shift, corrected, clipped: corrected.clipped_to(parent.clipped) }
 }

@@ -1,39 +1,42 @@
-fn place(spans: [Span]) -> List<Placement> { place_all(spans, Tree(spans)) }
+fn place(spans: [Span]) -> List<Placement> {
+  tree = Tree(spans)
+  place_all(spans, tree, Clocks(spans, tree), none)
+}
 
 fn root(start: Int, end: Int) -> Span { Span { id: "root", start, end } }
 
 fn child(id: Str, parent: Str, start: Int, end: Int) -> Span { Span { id, parent, start, end } }
 
 // Returns the shift of a child whose parent ran from 100 to 200.
-fn shift_of(start: Int, end: Int, is_awaited: Bool = true) -> Int {
+fn child_shift(start: Int, end: Int, is_awaited: Bool = true) -> Int {
   place([root(100, 200), Span { id: "child", parent: "root", start, end, is_awaited }])[1].shift
 }
 
 test "a child that's inside its parent stays where it is" {
-  expect shift_of(120, 180) == 0
-  expect shift_of(100, 200) == 0
-  expect shift_of(200, 200) == 0
+  expect child_shift(120, 180) == 0
+  expect child_shift(100, 200) == 0
+  expect child_shift(200, 200) == 0
 }
 
 test "a child that could fit is moved just far enough" {
-  expect shift_of(99, 130) == 1
-  expect shift_of(-900, -870) == 1000
-  expect shift_of(170, 201) == -1
-  expect shift_of(5000, 5030) == -4830
-  expect shift_of(150, 250) == -50
+  expect child_shift(99, 130) == 1
+  expect child_shift(-900, -870) == 1000
+  expect child_shift(170, 201) == -1
+  expect child_shift(5000, 5030) == -4830
+  expect child_shift(150, 250) == -50
 }
 
 test "a child that's too long to fit is only moved if it didn't begin during its parent" {
-  expect shift_of(100, 201) == 0
-  expect shift_of(199, 400) == 0
-  expect shift_of(90, 300) == 10
-  expect shift_of(200, 400) == -100
+  expect child_shift(100, 201) == 0
+  expect child_shift(199, 400) == 0
+  expect child_shift(90, 300) == 10
+  expect child_shift(200, 400) == -100
 }
 
 test "work that wasn't awaited may run late, but can't begin before its parent" {
-  expect shift_of(190, 220, is_awaited: false) == 0
-  expect shift_of(900, 950, is_awaited: false) == 0
-  expect shift_of(60, 90, is_awaited: false) == 40
+  expect child_shift(190, 220, is_awaited: false) == 0
+  expect child_shift(900, 950, is_awaited: false) == 0
+  expect child_shift(60, 90, is_awaited: false) == 40
 }
 
 test "a branch moves as one, and a second skewed clock inside it is corrected too" {

@@ -5,14 +5,15 @@ import ./background { is_awaited_by_root }
 import ./blame { Trace }
 import ./clocks {
   Clocks, are_few_enough, are_listed, first_mentions, is_first_mention, is_on_its_clock,
-  names_a_clock,
+  names_a_clock, shift_of,
 }
 import ./critpath { Analysis, Interval, Placement, Segment, Span, analyze }
 import ./crossings {
-  Step, all_plausible, all_requests, end_requests, find_shifts, follow_rules, has_usable_shifts,
-  heard_from, is_first_step, is_placed, settled_clocks, shift_of, start_requests,
+  Step, all_plausible, all_requests, end_requests, find_shifts, follow_rules, heard_from,
+  is_first_step, settled_clocks, start_requests,
 }
 import ./inference { agrees_with, is_well_placed, total_shift }
+import ./placement { has_usable_times, is_placed }
 import ./report { was_corrected }
 import ./requests { is_no_worse, keeps_held, meets_in_order, shortfall }
 import ./shape { is_one_tree }

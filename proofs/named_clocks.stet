@@ -42,11 +42,11 @@ proof fn second_step_fits(
   tree: Tree,
   on: Clocks,
   other: List<i128>,
-  chosen: [i128],
+  chosen: List<i128>,
 ) {
   spec asked = all_requests(spans, tree, on, :everything)
 
-  require follow_rules(spans, tree, on, chosen), has_usable_shifts(spans, on, chosen)
+  require follow_rules(spans, tree, on, chosen), has_usable_times(spans, tree, on, chosen)
   require keeps_held(settled_clocks(spans, tree, on), chosen, other)
   require all_fit(spans, tree, on, :everything, other, spans.size)
 
