@@ -337,7 +337,7 @@ When that analysis is simplified, with any minimum:
 - Everything else is unchanged. A minimum of 1 or less changes nothing at all.
 
 The claims are on `analyze`, `ranking` and `simplified` in critpath.stet, on `find_shifts` in
-crossings.stet, and in proved.stet. Nothing in them is left to a check at run time. `simplified`
+steps.stet, and in proved.stet. Nothing in them is left to a check at run time. `simplified`
 does check the timeline that it's given, but one from `analyze` is proved to pass.
 
 **Where the proofs stop.**

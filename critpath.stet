@@ -8,7 +8,7 @@ must not panic
 
 import ./blame { Trace }
 import ./clocks { Clocks, names_a_clock }
-import ./crossings { find_shifts }
+import ./crossings
 import ./inference
 import ./interval
 import ./placement
@@ -17,6 +17,7 @@ import ./shape
 import ./shares
 import ./slivers
 import ./span
+import ./steps { find_shifts }
 import ./tree { Tree, is_parent }
 import ./walk
 
@@ -63,7 +64,7 @@ pub fn analyze(spans: [Span]) -> Analysis fails Problem {
     succeeds
       == (shape.is_one_tree(spans)
         and clocks.are_few_enough(spans)
-        and crossings.has_usable_durations(spans)
+        and steps.has_usable_durations(spans)
         and placement.has_usable_times(
           spans,
           Tree(spans),
@@ -79,8 +80,8 @@ pub fn analyze(spans: [Span]) -> Analysis fails Problem {
       placement.has_bad_times(spans, Tree(spans), Clocks(spans, Tree(spans)), none, problem)
     } else if not clocks.are_few_enough(spans) {
       clocks.has_too_many(spans, problem)
-    } else if not crossings.has_usable_durations(spans) {
-      crossings.has_bad_duration(spans, problem)
+    } else if not steps.has_usable_durations(spans) {
+      steps.has_bad_duration(spans, problem)
     } else {
       on = Clocks(spans, Tree(spans))
       placement.has_bad_times(spans, Tree(spans), on, find_shifts(spans, Tree(spans), on), problem)

@@ -9,8 +9,8 @@ import ./clocks {
 }
 import ./critpath { Analysis, Interval, Placement, Segment, Span, analyze }
 import ./crossings {
-  Step, all_plausible, all_requests, end_requests, find_shifts, follow_rules, heard_from,
-  is_first_step, settled_clocks, start_requests,
+  Step, all_plausible, all_requests, end_requests, follow_rules, heard_from, is_first_step,
+  settled_clocks, start_requests,
 }
 import ./inference { agrees_with, is_well_placed, total_shift }
 import ./placement { has_usable_times, is_placed }
@@ -18,6 +18,7 @@ import ./report { was_corrected }
 import ./requests { is_no_worse, keeps_held, meets_in_order, shortfall }
 import ./shape { is_one_tree }
 import ./slivers { all_were_running, holder, is_timeline, running_from, was_running }
+import ./steps { find_shifts }
 import ./tree { Tree, is_parent }
 import ./walk { covers_exactly, follows_rule, is_inside_root, is_merged, is_nested }
 

@@ -1,5 +1,5 @@
 // Shows that the first step only moves the clocks that it settles.
-part of crossings
+part of steps
 
 proof fn leaves_the_rest_alone(
   spans: [Span],
