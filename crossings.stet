@@ -1,7 +1,7 @@
 // Gives README.md's rules for named clocks. Each clock moves as one, by an amount that only the
 // crossings decide. Those are the children that are on another clock than their parents. steps.stet
 // has the code that's proved to follow these rules.
-import ./background { is_awaited_by_root }
+import ./background { is_foreground }
 import ./clocks { Clocks }
 import ./requests { Request, is_best_around, keeps_held, meets_in_order, moves_least }
 import ./span { Span }
@@ -19,7 +19,7 @@ pub spec fn crossed_from(tree: Tree, clocks: Clocks, at: Int) -> Size? {
 
 // Returns that parent only if the crossing has a say in this step.
 pub spec fn heard_from(spans: [Span], tree: Tree, clocks: Clocks, step: Step, at: Int) -> Size? {
-  if step == :foreground and not is_awaited_by_root(spans, tree, at) { return none }
+  if step == :foreground and not is_foreground(spans, tree, at) { return none }
   crossed_from(tree, clocks, at)
 }
 
@@ -82,12 +82,12 @@ pub spec fn all_requests(spans: [Span], tree: Tree, clocks: Clocks, step: Step) 
 
 // Says that some span on this clock isn't background.
 pub spec fn has_foreground(spans: [Span], tree: Tree, clocks: Clocks, clock: Int) -> Bool {
-  any at, number in clocks.numbers { number == clock and is_awaited_by_root(spans, tree, at) }
+  any at, number in clocks.numbers { number == clock and is_foreground(spans, tree, at) }
 }
 
-// Says of each clock whether the first step settles it. The last is the root's, or else isn't in
-// use.
-pub spec fn settled_clocks(spans: [Span], tree: Tree, clocks: Clocks) -> [Bool] {
+// Says of each clock whether it's held in the second step, where the first put it. The last is the
+// root's, or else isn't in use.
+pub spec fn held_clocks(spans: [Span], tree: Tree, clocks: Clocks) -> [Bool] {
   range_list(0, clocks.named.size + 1)
     .map(clock => clock == clocks.named.size or has_foreground(spans, tree, clocks, clock))
 }
@@ -111,7 +111,7 @@ pub spec fn is_first_step(spans: [Span], tree: Tree, clocks: Clocks, shifts: [i1
     }
 }
 
-// Says that these are the ones that they give for all the crossings, with the settled clocks held.
+// Says that these are the ones that they give for all the crossings, around the held clocks.
 // If one of those has gone further than an Int can hold, the trace will be refused for it, and the
 // others stay put so that they aren't named instead.
 pub spec fn is_second_step(
@@ -121,7 +121,7 @@ pub spec fn is_second_step(
   first: [i128],
   shifts: [i128],
 ) -> Bool {
-  is_held = settled_clocks(spans, tree, clocks)
+  is_held = held_clocks(spans, tree, clocks)
   is_too_far = any clock, shift in shifts {
     has_foreground(spans, tree, clocks, clock) and not Int.min_value() <= shift <= Int.max_value()
   }

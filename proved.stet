@@ -1,7 +1,7 @@
 // Laws about whole traces, which follow from the claims on `analyze`. Users can't import this file.
 part proofs/background, proofs/named_clocks, proofs/overlaps, proofs/slivers
 
-import ./background { is_awaited_by_root }
+import ./background { is_foreground }
 import ./blame { Trace }
 import ./clocks {
   Clocks, are_few_enough, are_listed, first_mentions, is_first_mention, is_on_its_clock,
@@ -10,7 +10,7 @@ import ./clocks {
 import ./critpath { Analysis, Interval, Placement, Segment, Span, analyze }
 import ./crossings {
   Step, all_plausible, all_requests, end_requests, follow_rules, heard_from, is_first_step,
-  settled_clocks, start_requests,
+  held_clocks, start_requests,
 }
 import ./inference { agrees_with, is_well_placed, total_shift }
 import ./placement { has_usable_times, is_placed }
@@ -151,7 +151,7 @@ pub proof fn crossings_fit_if_they_can(spans: [Span], other: List<i128>) {
   claim if analyze(spans) returns analysis {
     tree = Tree(spans)
     on = Clocks(spans, tree)
-    if keeps_held(settled_clocks(spans, tree, on), find_shifts(spans, tree, on), other)
+    if keeps_held(held_clocks(spans, tree, on), find_shifts(spans, tree, on), other)
         and all_fit(spans, tree, on, :everything, other, spans.size) {
       are_in_place(spans, tree, on, :everything, analysis.placements)
     }
@@ -160,7 +160,7 @@ pub proof fn crossings_fit_if_they_can(spans: [Span], other: List<i128>) {
   if analyze(spans) returns _ {
     tree = Tree(spans)
     on = Clocks(spans, tree)
-    if keeps_held(settled_clocks(spans, tree, on), find_shifts(spans, tree, on), other)
+    if keeps_held(held_clocks(spans, tree, on), find_shifts(spans, tree, on), other)
         and all_fit(spans, tree, on, :everything, other, spans.size) {
       second_step_fits(spans, tree, on, other, find_shifts(spans, tree, on))
     }
@@ -227,7 +227,7 @@ pub proof fn background_times_change_no_blame(a: [Span], b: [Span]) {
       b_on = Clocks(b, two.tree)
       have_the_same_clocks(one, a_on, two, b_on)
       prove every at in 0..a.size {
-        if is_awaited_by_root(a, one.tree, at) { one.placements[at] == two.placements[at] }
+        if is_foreground(a, one.tree, at) { one.placements[at] == two.placements[at] }
       } by {
         is_shifted_alike(
           one,
@@ -241,7 +241,7 @@ pub proof fn background_times_change_no_blame(a: [Span], b: [Span]) {
       }
     } else {
       prove every at in 0..a.size {
-        if is_awaited_by_root(a, one.tree, at) { one.placements[at] == two.placements[at] }
+        if is_foreground(a, one.tree, at) { one.placements[at] == two.placements[at] }
       } by {
         is_placed_alike(one, two, at)
       }
@@ -255,7 +255,7 @@ pub proof fn background_times_change_no_blame(a: [Span], b: [Span]) {
 // Says that `b` is `a`, apart from the times of any background spans.
 pub spec fn differ_only_in_background(a: [Span], tree: Tree, b: [Span]) -> Bool {
   a.size == b.size and every at, span in a {
-    if is_awaited_by_root(a, tree, at) {
+    if is_foreground(a, tree, at) {
       b[at] == span
     } else {
       b[at] == Span { ..span, start: b[at].start, end: b[at].end }
@@ -342,7 +342,7 @@ pub proof fn simplifying_keeps_the_rules(spans: [Span], minimum: Int) {
 
   claim if analyze(spans) returns analysis and analysis.simplified(minimum) returns simple {
     all_were_running(simple.timeline, analysis.placements)
-      and every segment in simple.timeline { is_awaited_by_root(spans, Tree(spans), segment.span) }
+      and every segment in simple.timeline { is_foreground(spans, Tree(spans), segment.span) }
   }
 
   if analyze(spans) returns analysis and analysis.simplified(minimum) returns _ {
@@ -359,19 +359,19 @@ pub proof fn simplifying_spares_the_background(
 ) {
   require is_timeline(analysis.timeline, analysis.placements.size)
   require analysis.parents == tree.parents, spans.size == tree.parents.size
-  require every segment in analysis.timeline { is_awaited_by_root(spans, tree, segment.span) }
+  require every segment in analysis.timeline { is_foreground(spans, tree, segment.span) }
   claim if analysis.simplified(minimum) returns simple {
-    every segment in simple.timeline { is_awaited_by_root(spans, tree, segment.span) }
+    every segment in simple.timeline { is_foreground(spans, tree, segment.span) }
   }
 
   prove every at in 0..analysis.timeline.size {
-    is_awaited_by_root(
+    is_foreground(
       spans,
       tree,
       holder(analysis.timeline, analysis.parents, analysis.placements, minimum, at),
     )
   } by {
-    holder_was_awaited(spans, tree, analysis, minimum, at)
+    holder_is_foreground(spans, tree, analysis, minimum, at)
   }
 }
 
@@ -394,7 +394,7 @@ pub proof fn slivers_go_to_the_nearest(spans: [Span], minimum: Int, at: Int) {
   if analyze(spans) returns analysis and 1 <= at < analysis.timeline.size {
     trace = Trace { spans, tree: Tree(spans), placements: analysis.placements }
     before = holder(analysis.timeline, analysis.parents, analysis.placements, minimum, at - 1)
-    holder_was_awaited(spans, trace.tree, analysis, minimum, at - 1)
+    holder_is_foreground(spans, trace.tree, analysis, minimum, at - 1)
     is_inside_root(spans, trace.tree, trace.placements, analysis.timeline[at].span)
     climb_finds_nearest(trace, before, analysis.timeline[at].during, spans.size)
   }

@@ -1,11 +1,11 @@
 // Chooses the shifts of a trace that names its clocks, in the two steps that crossings.stet states.
 part proofs/first_step
 
-import ./background { find_foreground, is_awaited_by_root }
+import ./background { find_foreground, is_foreground }
 import ./clocks { Clocks }
 import ./crossings {
   Step, all_plausible, all_requests, end_requests, follow_rules, has_foreground, heard_from,
-  is_first_step, seems_right, settled_clocks, start_requests,
+  is_first_step, seems_right, held_clocks, start_requests,
 }
 import ./inference { is_plausible }
 import ./interval { Interval }
@@ -42,21 +42,20 @@ pub fn find_shifts(spans: [Span], tree: Tree, clocks: Clocks) -> List<i128> fail
 
   // One span's bad times can move any clock, so they're refused before they get another blamed.
   recorded = spans.map(span => recorded_interval(span))
-  is_foreground = find_foreground(spans, tree)
+  foreground = find_foreground(spans, tree)
 
   // The last number is only in use if the root names no clock.
   clock_count = clocks.named.size + 1
   root = clocks.numbers[tree.root]
-  first = if find_requests(spans, tree, clocks, :foreground, recorded, is_foreground)
-      is some(asked) {
+  first = if find_requests(spans, tree, clocks, :foreground, recorded, foreground) is some(asked) {
     choose_shifts(asked, clock_count, root)
   } else {
     List.filled(clock_count, i128(0))
   }
 
-  is_held = find_settled(clocks, is_foreground)
+  is_held = find_held(clocks, foreground)
   prove is_first_step(spans, tree, clocks, first)
-  prove is_held == settled_clocks(spans, tree, clocks)
+  prove is_held == held_clocks(spans, tree, clocks)
   prove every clock, shift in first {
     has_foreground(spans, tree, clocks, clock) or shift == 0
   } by {
@@ -69,7 +68,7 @@ pub fn find_shifts(spans: [Span], tree: Tree, clocks: Clocks) -> List<i128> fail
   var held_at = List<Int>()
   for shift in first { held_at.push(Int.of(shift) else return first) }
 
-  asked = find_requests(spans, tree, clocks, :everything, recorded, is_foreground) else return first
+  asked = find_requests(spans, tree, clocks, :everything, recorded, foreground) else return first
   choose_around(asked, is_held, held_at, root)
 }
 
@@ -80,17 +79,17 @@ fn find_requests(
   clocks: Clocks,
   step: Step,
   recorded: [Interval],
-  is_foreground: [Bool],
+  foreground: [Bool],
 ) -> List<Request>? {
   proved require spans.size
       == tree.parents.size
       == clocks.numbers.size
       == recorded.size
-      == is_foreground.size
+      == foreground.size
     and every at, span in spans {
       recorded[at].start == span.start
         and recorded[at].end == span.end
-        and is_foreground[at] == is_awaited_by_root(spans, tree, at)
+        and foreground[at] == is_foreground(spans, tree, at)
     }
 
   claim (result is none) == all_plausible(spans, tree, clocks, step)
@@ -112,7 +111,7 @@ fn find_requests(
         and not seems_right(spans[earlier], spans[parent])
     }
 
-    if step == :foreground and not is_foreground[at] { continue }
+    if step == :foreground and not foreground[at] { continue }
     if tree.parents[at] is some(parent) and clocks.numbers[at] != clocks.numbers[parent] {
       own = clocks.numbers[at]
       above = clocks.numbers[parent]
@@ -128,19 +127,19 @@ fn find_requests(
   if is_skewed { starts + ends } else { none }
 }
 
-// Says of each clock whether the first step settles it.
-fn find_settled(clocks: Clocks, is_foreground: [Bool]) -> List<Bool> {
-  proved require is_foreground.size == clocks.numbers.size
-  claim result.size == clocks.named.size + 1 and every clock, is_done in result {
-    is_done
+// Says of each clock whether it's held in the second step.
+fn find_held(clocks: Clocks, foreground: [Bool]) -> List<Bool> {
+  proved require foreground.size == clocks.numbers.size
+  claim result.size == clocks.named.size + 1 and every clock, is_held in result {
+    is_held
       == (clock == clocks.named.size
-        or any at, number in clocks.numbers { number == clock and is_foreground[at] })
+        or any at, number in clocks.numbers { number == clock and foreground[at] })
   }
 
-  var settled = List.filled_by(clocks.named.size + 1, clock => clock == clocks.named.size)
+  var held = List.filled_by(clocks.named.size + 1, clock => clock == clocks.named.size)
   for at, number in clocks.numbers {
-    if is_foreground[at] { settled[number] = true }
+    if foreground[at] { held[number] = true }
   }
 
-  settled
+  held
 }

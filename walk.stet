@@ -1,7 +1,7 @@
 // Walks backward from the root's finish, to find who was responsible for each moment.
 part proofs/course
 
-import ./background { is_awaited_by_root }
+import ./background { is_foreground }
 import ./blame { Trace }
 import ./interval { Interval }
 import ./placement { Placement }
@@ -58,7 +58,7 @@ pub spec fn is_awaited_child(
 // an awaited child which finished during the segment or at its end.
 pub spec fn is_fair(spans: [Span], tree: Tree, placements: [Placement], segment: Segment) -> Bool {
   segment.span < placements.size
-    and is_awaited_by_root(spans, tree, segment.span)
+    and is_foreground(spans, tree, segment.span)
     and placements[segment.span].clipped.contains(segment.during)
     and every at, placed in placements {
       if is_awaited_child(spans, tree, placements, at, segment.span) {
@@ -117,7 +117,7 @@ pub fn find_timeline(spans: [Span], tree: Tree, placements: [Placement]) -> List
     // All that's after `covered` has been accounted for, and `at` was running just before it. The
     // cursor is the moment that the walk has reached within `at`. It's later than `covered` while
     // the walk is in the part of a child that overlaps the next one, which is left out.
-    invariant at < spans.size and is_awaited_by_root(spans, tree, at)
+    invariant at < spans.size and is_foreground(spans, tree, at)
     invariant covered <= cursor <= placements[at].clipped.end
     invariant covered == whole.start or placements[at].clipped.start < covered
     invariant reaches_back(latest_first, whole.end, covered)
@@ -175,8 +175,8 @@ pub fn find_timeline(spans: [Span], tree: Tree, placements: [Placement]) -> List
 fn nearest_begun_before(spans: [Span], tree: Tree, placements: [Placement], from: Size) -> Size {
   spec trace = Trace { spans, tree, placements }
 
-  proved require is_nested(spans, tree, placements) and is_awaited_by_root(spans, tree, from)
-  claim is_awaited_by_root(spans, tree, result)
+  proved require is_nested(spans, tree, placements) and is_foreground(spans, tree, from)
+  claim is_foreground(spans, tree, result)
   claim placements[result].clipped.contains(placements[from].clipped)
   claim result == tree.root or placements[result].clipped.start < placements[from].clipped.start
 

@@ -7,9 +7,7 @@ spec fn are_alike(a: [Span], a_tree: Tree, b: [Span], b_tree: Tree) -> Bool {
     and a_tree.parents == b_tree.parents
     and a_tree.root == b_tree.root
     and differ_only_in_background(a, a_tree, b)
-    and every at in 0..a.size {
-      is_awaited_by_root(a, a_tree, at) == is_awaited_by_root(b, b_tree, at)
-    }
+    and every at in 0..a.size { is_foreground(a, a_tree, at) == is_foreground(b, b_tree, at) }
 }
 
 proof fn have_the_same_tree(a: [Span], a_tree: Tree, b: [Span], b_tree: Tree) {
@@ -19,20 +17,18 @@ proof fn have_the_same_tree(a: [Span], a_tree: Tree, b: [Span], b_tree: Tree) {
   require every at, span in b { is_parent(b, span, b_tree.parents[at]) }
   claim are_alike(a, a_tree, b, b_tree)
 
-  prove every at in 0..a.size {
-    is_awaited_by_root(a, a_tree, at) == is_awaited_by_root(b, b_tree, at)
-  } by {
-    is_awaited_in_both(a, a_tree, b, b_tree, at)
+  prove every at in 0..a.size { is_foreground(a, a_tree, at) == is_foreground(b, b_tree, at) } by {
+    is_foreground_in_both(a, a_tree, b, b_tree, at)
   }
 }
 
-proof fn is_awaited_in_both(a: [Span], a_tree: Tree, b: [Span], b_tree: Tree, at: Int) {
+proof fn is_foreground_in_both(a: [Span], a_tree: Tree, b: [Span], b_tree: Tree, at: Int) {
   require a.size == a_tree.parents.size, a_tree.parents == b_tree.parents, 0 <= at < a.size
   require differ_only_in_background(a, a_tree, b)
-  claim is_awaited_by_root(a, a_tree, at) == is_awaited_by_root(b, b_tree, at)
+  claim is_foreground(a, a_tree, at) == is_foreground(b, b_tree, at)
   decreases a_tree.depths[at]
 
-  if a_tree.parents[at] is some(parent) { is_awaited_in_both(a, a_tree, b, b_tree, parent) }
+  if a_tree.parents[at] is some(parent) { is_foreground_in_both(a, a_tree, b, b_tree, parent) }
 }
 
 // Says that each span of the foreground ended up in the same place in both.
@@ -40,12 +36,12 @@ spec fn are_placed_alike(a: Trace, b: Trace) -> Bool {
   are_alike(a.spans, a.tree, b.spans, b.tree)
     and a.placements.size == b.placements.size == a.spans.size
     and every at in 0..a.spans.size {
-      if is_awaited_by_root(a.spans, a.tree, at) { a.placements[at] == b.placements[at] }
+      if is_foreground(a.spans, a.tree, at) { a.placements[at] == b.placements[at] }
     }
 }
 
 proof fn is_placed_alike(a: Trace, b: Trace, at: Int) {
-  require are_alike(a.spans, a.tree, b.spans, b.tree), is_awaited_by_root(a.spans, a.tree, at)
+  require are_alike(a.spans, a.tree, b.spans, b.tree), is_foreground(a.spans, a.tree, at)
   require every other in 0..a.spans.size { is_well_placed(a.spans, a.tree, a.placements, other) }
   require every other in 0..b.spans.size { is_well_placed(b.spans, b.tree, b.placements, other) }
   claim a.placements[at] == b.placements[at]
@@ -148,7 +144,7 @@ proof fn is_shifted_alike(
     a_on.named == b_on.named,
     a_on.numbers == b_on.numbers
   require is_placed_by_clock(a, a_on, a_shifts), is_placed_by_clock(b, b_on, b_shifts)
-  require is_awaited_by_root(a.spans, a.tree, at)
+  require is_foreground(a.spans, a.tree, at)
   claim a.placements[at] == b.placements[at]
   decreases a.depth(at)
 
@@ -163,8 +159,8 @@ proof fn is_shifted_alike(
     first_steps_agree(a, a_on, a_first, b, b_on, b_first)
   }
 
-  prove settled_clocks(a.spans, a.tree, a_on)[a_on.numbers[at]],
-    settled_clocks(b.spans, b.tree, b_on)[b_on.numbers[at]]
+  prove held_clocks(a.spans, a.tree, a_on)[a_on.numbers[at]],
+    held_clocks(b.spans, b.tree, b_on)[b_on.numbers[at]]
 
   if a.tree.parents[at] is some(parent) {
     is_shifted_alike(a, a_on, a_shifts, b, b_on, b_shifts, parent)
@@ -172,7 +168,7 @@ proof fn is_shifted_alike(
 }
 
 proof fn follow_the_same_child(a: Trace, b: Trace, at: Int, reached: Int) {
-  require are_placed_alike(a, b), is_awaited_by_root(a.spans, a.tree, at)
+  require are_placed_alike(a, b), is_foreground(a.spans, a.tree, at)
   claim a.followed(at, reached) == b.followed(at, reached)
 
   prove every child in 0..a.spans.size {
@@ -184,7 +180,7 @@ proof fn follow_the_same_child(a: Trace, b: Trace, at: Int, reached: Int) {
 }
 
 proof fn blame_alike(a: Trace, b: Trace, at: Int, reached: Int, tick: Int) {
-  require are_placed_alike(a, b), is_awaited_by_root(a.spans, a.tree, at)
+  require are_placed_alike(a, b), is_foreground(a.spans, a.tree, at)
   claim a.culprit_from(at, reached, tick) == b.culprit_from(at, reached, tick)
   decreases (Int.max_value() - a.depth(at), max(reached - tick, 0))
 

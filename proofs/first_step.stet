@@ -1,4 +1,4 @@
-// Shows that the first step only moves the clocks that it settles.
+// Shows that the first step only moves the clocks that the second holds.
 part of steps
 
 proof fn leaves_the_rest_alone(

@@ -47,7 +47,7 @@ proof fn second_step_fits(
   spec asked = all_requests(spans, tree, on, :everything)
 
   require follow_rules(spans, tree, on, chosen), has_usable_times(spans, tree, on, chosen)
-  require keeps_held(settled_clocks(spans, tree, on), chosen, other)
+  require keeps_held(held_clocks(spans, tree, on), chosen, other)
   require all_fit(spans, tree, on, :everything, other, spans.size)
 
   claim all_fit(spans, tree, on, :everything, chosen, spans.size)

@@ -1,21 +1,27 @@
 // Follows a sliver's climb up a real tree.
 part of proved
 
-proof fn holder_was_awaited(spans: [Span], tree: Tree, analysis: Analysis, minimum: Int, at: Int) {
+proof fn holder_is_foreground(
+  spans: [Span],
+  tree: Tree,
+  analysis: Analysis,
+  minimum: Int,
+  at: Int,
+) {
   require analysis.parents == tree.parents,
     spans.size == tree.parents.size,
     0 <= at < analysis.timeline.size
-  require every segment in analysis.timeline { is_awaited_by_root(spans, tree, segment.span) }
-  claim is_awaited_by_root(
+  require every segment in analysis.timeline { is_foreground(spans, tree, segment.span) }
+  claim is_foreground(
     spans,
     tree,
     holder(analysis.timeline, analysis.parents, analysis.placements, minimum, at),
   )
 
   if at > 0 {
-    holder_was_awaited(spans, tree, analysis, minimum, at - 1)
+    holder_is_foreground(spans, tree, analysis, minimum, at - 1)
     before = holder(analysis.timeline, analysis.parents, analysis.placements, minimum, at - 1)
-    climb_stays_awaited(
+    climb_stays_in_foreground(
       spans,
       tree,
       analysis.placements,
@@ -26,7 +32,7 @@ proof fn holder_was_awaited(spans: [Span], tree: Tree, analysis: Analysis, minim
   }
 }
 
-proof fn climb_stays_awaited(
+proof fn climb_stays_in_foreground(
   spans: [Span],
   tree: Tree,
   placements: [Placement],
@@ -34,15 +40,15 @@ proof fn climb_stays_awaited(
   during: Interval,
   steps: Int,
 ) {
-  require is_awaited_by_root(spans, tree, from)
+  require is_foreground(spans, tree, from)
   claim if running_from(tree.parents, placements, from, during, steps) is some(found) {
-    is_awaited_by_root(spans, tree, found)
+    is_foreground(spans, tree, found)
   }
 
   decreases tree.depths[from]
 
   if tree.parents[from] is some(parent) {
-    climb_stays_awaited(spans, tree, placements, parent, during, steps - 1)
+    climb_stays_in_foreground(spans, tree, placements, parent, during, steps - 1)
   }
 }
 

@@ -114,7 +114,7 @@ fn apply_rules(spans: [Span], children: [Span], held: Map<Text?, i128>) -> Map<T
 
 // Returns each span's shift.
 pub fn shifts_by_clock(spans: [Span]) -> List<i128> {
-  settled = apply_rules(spans, spans.filter(span => not is_background(spans, span)), Map())
-  shifts = apply_rules(spans, spans, settled)
+  held = apply_rules(spans, spans.filter(span => not is_background(spans, span)), Map())
+  shifts = apply_rules(spans, spans, held)
   spans.map(span => shifts[clock_of(spans, span)])
 }
