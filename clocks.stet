@@ -5,14 +5,21 @@ import ./tree { Tree }
 // A clock's name, and the position of the first span that has it.
 pub data Mention { name: Text, span: Size }
 
+// The most clocks that a trace can have, which is all that it may name and the unnamed one.
+pub const max_clock_count = max_clocks + 1
+
 pub type Clocks {
-  // The named clocks are numbered in order of first mention. A root that names none has the next
-  // number, and no name.
+  // The named clocks are numbered in order of first mention.
   pub readonly named: List<Mention>,
+  // The next number is for the clock of a root that names none. Otherwise no span is on it.
+  pub readonly unnamed: Size,
+  // How many clocks there are, including the unnamed one.
+  pub readonly count: Size,
   // The number of each span's clock.
   pub readonly numbers: List<Size>,
 }
-  claim @named.size <= max_clocks and every number in @numbers { number <= @named.size }
+  claim @unnamed == @named.size and @count == @unnamed + 1 <= max_clock_count
+  claim every number in @numbers { number < @count }
 
 pub spec fn names_a_clock(spans: [Span]) -> Bool {
   any span in spans { span.clock is not none }
@@ -51,7 +58,7 @@ pub spec fn are_listed(spans: [Span], end: Int, named: [Mention]) -> Bool {
   }
 }
 
-// Says that a span is on the clock that it names, or else on its parent's, or else on a new one.
+// Says that a span's clock is the one it names, or else its parent's, or else the unnamed one.
 pub spec fn is_on_its_clock(
   spans: [Span],
   tree: Tree,
@@ -114,12 +121,14 @@ pub fn Clocks.new(spans: [Span], tree: Tree) -> Clocks fails Problem {
     }
   }
 
-  var numbers = List<Size>.filled(spans.size, named.size)
-  if named.is_empty() { return Clocks { named, numbers } }
+  unnamed = named.size
+  count = unnamed + 1
+  var numbers = List<Size>.filled(spans.size, unnamed)
+  if named.is_empty() { return Clocks { named, unnamed, count, numbers } }
   order = tree.parents_first()
   for done, at in order {
-    invariant every number in numbers { number <= named.size }
-    invariant spans[tree.root].clock is not none or numbers[tree.root] == named.size
+    invariant every number in numbers { number < count }
+    invariant spans[tree.root].clock is not none or numbers[tree.root] == unnamed
     invariant every step in 0..done { is_on_its_clock(spans, tree, named, numbers, order[step]) }
 
     if spans[at].clock is some(name) {
@@ -129,7 +138,7 @@ pub fn Clocks.new(spans: [Span], tree: Tree) -> Clocks fails Problem {
     }
   }
 
-  Clocks { named, numbers }
+  Clocks { named, unnamed, count, numbers }
 }
 
 proof fn mentions_only_grow(spans: [Span], end: Int, later: Int) {

@@ -85,11 +85,11 @@ pub spec fn has_foreground(spans: [Span], tree: Tree, clocks: Clocks, clock: Int
   any at, number in clocks.numbers { number == clock and is_foreground(spans, tree, at) }
 }
 
-// Says of each clock whether it's held in the second step, where the first put it. The last is the
-// root's, or else isn't in use.
+// Says of each clock whether it's held in the second step, where the first put it. The unnamed one
+// always is, since it's the root's if it's in use at all.
 pub spec fn held_clocks(spans: [Span], tree: Tree, clocks: Clocks) -> [Bool] {
-  range_list(0, clocks.named.size + 1)
-    .map(clock => clock == clocks.named.size or has_foreground(spans, tree, clocks, clock))
+  range_list(0, clocks.count)
+    .map(clock => clock == clocks.unnamed or has_foreground(spans, tree, clocks, clock))
 }
 
 // Says that these are the shifts that README.md's rules for named clocks give.
@@ -102,7 +102,7 @@ pub spec fn follow_rules(spans: [Span], tree: Tree, clocks: Clocks, shifts: [i12
 // Says that these are the shifts that the four rules give for the foreground's crossings.
 pub spec fn is_first_step(spans: [Span], tree: Tree, clocks: Clocks, shifts: [i128]) -> Bool {
   asked = all_requests(spans, tree, clocks, :foreground)
-  shifts.size == clocks.named.size + 1
+  shifts.size == clocks.count
     and clocks.numbers.size == tree.parents.size
     and if all_plausible(spans, tree, clocks, :foreground) {
       every shift in shifts { shift == 0 }

@@ -99,7 +99,7 @@ pub fn place_all(
 ) -> List<Placement> fails Problem {
   proved require spans.size == tree.parents.size == clocks.numbers.size
   proved require if by_clock is some(shifts) {
-    shifts.size == clocks.named.size + 1 and shifts[clocks.numbers[tree.root]] == 0
+    shifts.size == clocks.count and shifts[clocks.numbers[tree.root]] == 0
   }
 
   claim succeeds == has_usable_times(spans, tree, clocks, by_clock)

@@ -129,17 +129,15 @@ pub proof fn foreground_fits_if_it_can(spans: [Span], other: List<i128>) {
   claim if analyze(spans) returns analysis {
     tree = Tree(spans)
     on = Clocks(spans, tree)
-    if other.size == analysis.clocks.size + 1
-        and all_fit(spans, tree, on, :foreground, other, spans.size) {
+    if other.size == on.count and all_fit(spans, tree, on, :foreground, other, spans.size) {
       are_in_place(spans, tree, on, :foreground, analysis.placements)
     }
   }
 
-  if analyze(spans) returns analysis {
+  if analyze(spans) returns _ {
     tree = Tree(spans)
     on = Clocks(spans, tree)
-    if other.size == analysis.clocks.size + 1
-        and all_fit(spans, tree, on, :foreground, other, spans.size) {
+    if other.size == on.count and all_fit(spans, tree, on, :foreground, other, spans.size) {
       first_step_fits(spans, tree, on, other, find_shifts(spans, tree, on))
     }
   }

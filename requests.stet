@@ -1,8 +1,8 @@
 // Chooses a shift for each clock, given requests about the differences between those shifts.
 part proofs/held_clocks, proofs/least_moves
 
+import ./clocks { max_clock_count }
 import ./solver { grant_all }
-import ./span { max_clocks }
 
 // No two times are further apart than this, even once one of them has been moved by an Int.
 pub const max_gap = i128(1) << 65
@@ -59,7 +59,7 @@ pub spec fn is_no_later(shifts: [i128], other: [i128]) -> Bool {
 // Meets each request as far as those before it allow. Of the shifts that are left, returns those
 // that move no clock later than it must go, and then no clock earlier. The root's is 0.
 pub fn choose_shifts(requests: [Request], clock_count: Size, root: Size) -> List<i128> {
-  proved require root < clock_count <= max_clocks + 1
+  proved require root < clock_count <= max_clock_count
   proved require every request in requests {
     request.from < clock_count and request.to < clock_count
   }
@@ -111,7 +111,7 @@ pub spec fn is_no_worse(requests: [Request], shifts: [i128], other: [i128]) -> B
 // Chooses shifts as `choose_shifts` does, but with some clocks held where `first` put them.
 pub fn choose_around(requests: [Request], is_held: [Bool], first: [Int], root: Size) -> List<i128> {
   proved require is_held.size == first.size
-    and root < first.size <= max_clocks + 1
+    and root < first.size <= max_clock_count
     and is_held[root]
     and first[root] == 0
   proved require every request in requests {

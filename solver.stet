@@ -1,11 +1,11 @@
 // Grants requests one at a time, by moving clocks later until each is met or can't be.
 part proofs/search
 
+import ./clocks { max_clock_count }
 import ./requests { Request, difference, max_gap, meets_in_order, shortfall }
-import ./span { max_clocks }
 
 // One search raises the highest shift by at most this, so `max_searches` of them fit in an i128.
-const max_rise = max_gap * (max_clocks + 2)
+const max_rise = max_gap * (max_clock_count + 1)
 const max_searches = 1 << 50
 const max_shift = max_rise * max_searches
 
@@ -21,7 +21,7 @@ type Solver {
   shifts: List<i128>,
   searches: ProofOnly<Int>,
 }
-  claim @gaps.size == @shifts.size <= max_clocks + 1 and 0 <= @searches <= max_searches
+  claim @gaps.size == @shifts.size <= max_clock_count and 0 <= @searches <= max_searches
   claim every shift in @shifts { 0 <= shift <= max_rise * @searches }
   claim every row in @gaps {
     every to, gap in row { to < @shifts.size and -max_shift <= gap <= max_gap }
@@ -44,7 +44,7 @@ const batch_size = 1000
 
 // Returns shifts that meet each request as far as those before it allow.
 pub fn grant_all(requests: [Request], clock_count: Size) -> List<i128> {
-  proved require clock_count <= max_clocks + 1
+  proved require clock_count <= max_clock_count
   proved require every request in requests {
     request.from < clock_count and request.to < clock_count
   }

@@ -44,13 +44,11 @@ pub fn find_shifts(spans: [Span], tree: Tree, clocks: Clocks) -> List<i128> fail
   recorded = spans.map(span => recorded_interval(span))
   foreground = find_foreground(spans, tree)
 
-  // The last number is only in use if the root names no clock.
-  clock_count = clocks.named.size + 1
   root = clocks.numbers[tree.root]
   first = if find_requests(spans, tree, clocks, :foreground, recorded, foreground) is some(asked) {
-    choose_shifts(asked, clock_count, root)
+    choose_shifts(asked, clocks.count, root)
   } else {
-    List.filled(clock_count, i128(0))
+    List.filled(clocks.count, i128(0))
   }
 
   is_held = find_held(clocks, foreground)
@@ -95,9 +93,7 @@ fn find_requests(
   claim (result is none) == all_plausible(spans, tree, clocks, step)
   claim if result is some(asked) {
     asked == all_requests(spans, tree, clocks, step) and every request in asked {
-      request.from <= clocks.named.size
-        and request.to <= clocks.named.size
-        and request.is_between_times()
+      request.from < clocks.count and request.to < clocks.count and request.is_between_times()
     }
   }
 
@@ -130,13 +126,13 @@ fn find_requests(
 // Says of each clock whether it's held in the second step.
 fn find_held(clocks: Clocks, foreground: [Bool]) -> List<Bool> {
   proved require foreground.size == clocks.numbers.size
-  claim result.size == clocks.named.size + 1 and every clock, is_held in result {
+  claim result.size == clocks.count and every clock, is_held in result {
     is_held
-      == (clock == clocks.named.size
+      == (clock == clocks.unnamed
         or any at, number in clocks.numbers { number == clock and foreground[at] })
   }
 
-  var held = List.filled_by(clocks.named.size + 1, clock => clock == clocks.named.size)
+  var held = List.filled_by(clocks.count, clock => clock == clocks.unnamed)
   for at, number in clocks.numbers {
     if foreground[at] { held[number] = true }
   }

@@ -33,7 +33,7 @@ proof fn merging_keeps_the_best(
 ) {
   require keeps_held(is_held, shifts, other),
     found.size == shifts.size,
-    shifts.size <= max_clocks + 1
+    shifts.size <= max_clock_count
   require 0 <= root < shifts.size, is_held[root]
   require merged.size == requests.size
   require every at, request in requests {

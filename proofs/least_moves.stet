@@ -18,7 +18,7 @@ spec fn ends_by_staying(requests: [Request], all: [Request], root: Int, count: I
 }
 
 proof fn last_requests_move_least(requests: [Request], all: [Request], root: Int, shifts: [i128]) {
-  require 0 <= root < shifts.size <= max_clocks + 1, shifts[root] == 0
+  require 0 <= root < shifts.size <= max_clock_count, shifts[root] == 0
   require ends_by_staying(requests, all, root, shifts.size), meets_in_order(all, shifts)
   claim meets_in_order(requests, shifts)
   claim moves_least(requests, root, shifts)
@@ -47,7 +47,7 @@ proof fn goes_no_later(
   other: [i128],
   clock: Int,
 ) {
-  require 0 <= root < shifts.size <= max_clocks + 1, shifts[root] == 0, 0 <= clock < shifts.size
+  require 0 <= root < shifts.size <= max_clock_count, shifts[root] == 0, 0 <= clock < shifts.size
   require ends_by_staying(requests, all, root, shifts.size), meets_in_order(all, shifts)
   require does_as_well(requests, requests.size, other, shifts), other[root] == 0
   claim shifts[clock] <= max(0, other[clock])
@@ -65,7 +65,7 @@ proof fn goes_no_earlier(
   other: [i128],
   clock: Int,
 ) {
-  require 0 <= root < shifts.size <= max_clocks + 1, shifts[root] == 0, 0 <= clock < shifts.size
+  require 0 <= root < shifts.size <= max_clock_count, shifts[root] == 0, 0 <= clock < shifts.size
   require ends_by_staying(requests, all, root, shifts.size), meets_in_order(all, shifts)
   require does_as_well(requests, requests.size, other, shifts), other[root] == 0
   require is_no_later(other, shifts)

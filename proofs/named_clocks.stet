@@ -7,7 +7,7 @@ proof fn has_its_number(spans: [Span], tree: Tree, on: Clocks, at: Int) {
   claim if clock_of(spans, tree, at) is some(name) {
     on.named.find_where(first => first.name == name) == some(on.numbers[at])
   } else {
-    on.numbers[at] == on.named.size
+    on.numbers[at] == on.unnamed
   }
 
   decreases tree.depths.get(at) else 0
@@ -18,7 +18,7 @@ proof fn has_its_number(spans: [Span], tree: Tree, on: Clocks, at: Int) {
 proof fn first_step_fits(spans: [Span], tree: Tree, on: Clocks, other: List<i128>, chosen: [i128]) {
   spec asked = all_requests(spans, tree, on, :foreground)
 
-  require other.size == on.named.size + 1, follow_rules(spans, tree, on, chosen)
+  require other.size == on.count, follow_rules(spans, tree, on, chosen)
   require all_fit(spans, tree, on, :foreground, other, spans.size)
 
   claim all_fit(spans, tree, on, :foreground, chosen, spans.size)
@@ -67,7 +67,7 @@ proof fn fitting_meets_requests(
   shifts: [i128],
   end: Int,
 ) {
-  require 0 <= end <= spans.size == tree.parents.size, shifts.size == on.named.size + 1
+  require 0 <= end <= spans.size == tree.parents.size, shifts.size == on.count
   claim all_fit(spans, tree, on, step, shifts, end)
     == ((every request in start_requests(spans, tree, on, step, end) {
       shortfall(request, shifts) == 0
