@@ -15,7 +15,7 @@ import ./crossings {
 import ./inference { agrees_with, is_well_placed, total_shift }
 import ./placement { has_usable_times, is_placed }
 import ./report { was_corrected }
-import ./requests { is_no_worse, keeps_held, meets_in_order, shortfall }
+import ./requests { comes_no_nearer, keeps_held, meets_in_order, shortfall }
 import ./shape { is_one_tree }
 import ./slivers { all_were_running, holder, is_timeline, running_from, was_running }
 import ./steps { find_shifts }

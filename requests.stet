@@ -4,11 +4,14 @@ part proofs/held_clocks, proofs/least_moves
 import ./clocks { max_clock_count }
 import ./solver { grant_all }
 
-// No two times are further apart than this, even once one of them has been moved by an Int.
+// The most that a request can ask for. No two times are further apart than half of this, and the
+// other half is room for `merged` to add a held clock's shift.
 pub const max_gap = i128(1) << 65
 
 // Asks that the shift of clock `to`, less that of clock `from`, be at least `gap`.
 pub data Request { from: Size, to: Size, gap: i128 } where -max_gap <= gap <= max_gap
+
+pub spec fn Request.has_room_for_shift(self) -> Bool { -max_gap <= 2 * @gap <= max_gap }
 
 // Returns how far these shifts are from meeting a request.
 pub spec fn shortfall(request: Request, shifts: [i128]) -> Int {
@@ -26,15 +29,34 @@ pub spec fn does_as_well(requests: [Request], count: Int, other: [i128], shifts:
   }
 }
 
-// Says that no shifts come nearer to meeting a request, except at the cost of an earlier one.
-pub spec fn meets_in_order(requests: [Request], shifts: [i128]) -> Bool {
-  every other: List<i128> {
-    every at, request in requests {
-      if does_as_well(requests, at, other, shifts) {
-        shortfall(request, shifts) <= shortfall(request, other)
-      }
+// Says that `other` comes no nearer to meeting a request, except at the cost of an earlier one.
+pub spec fn comes_no_nearer(requests: [Request], other: [i128], shifts: [i128]) -> Bool {
+  every at, request in requests {
+    if does_as_well(requests, at, other, shifts) {
+      shortfall(request, shifts) <= shortfall(request, other)
     }
   }
+}
+
+// Says that if `other` does as well by every request, it moves no clock later by less than `shifts`
+// does. If it also moves none later by more, then it moves none earlier by less.
+pub spec fn moves_no_less(requests: [Request], other: [i128], shifts: [i128]) -> Bool {
+  if does_as_well(requests, requests.size, other, shifts) {
+    is_no_later(shifts, other)
+      and if is_no_later(other, shifts) {
+        every clock, shift in shifts { other[clock] <= shift }
+      }
+  }
+}
+
+// Says that `shifts` moves no clock later by more than `other` does.
+pub spec fn is_no_later(shifts: [i128], other: [i128]) -> Bool {
+  shifts.size == other.size and every clock, shift in shifts { shift <= max(0, other[clock]) }
+}
+
+// Says that these shifts meet each request as nearly as those before it allow.
+pub spec fn meets_in_order(requests: [Request], shifts: [i128]) -> Bool {
+  every other: List<i128> { comes_no_nearer(requests, other, shifts) }
 }
 
 // Says that, of the shifts which do as well by every request and leave the root's at 0, these move
@@ -42,18 +64,8 @@ pub spec fn meets_in_order(requests: [Request], shifts: [i128]) -> Bool {
 // must.
 pub spec fn moves_least(requests: [Request], root: Int, shifts: [i128]) -> Bool {
   0 <= root < shifts.size and shifts[root] == 0 and every other: List<i128> {
-    if does_as_well(requests, requests.size, other, shifts) and other[root] == 0 {
-      is_no_later(shifts, other)
-        and if is_no_later(other, shifts) {
-          every clock, shift in shifts { other[clock] <= shift }
-        }
-    }
+    if other.size == shifts.size and other[root] == 0 { moves_no_less(requests, other, shifts) }
   }
-}
-
-// Says that `shifts` moves no clock later by more than `other` does.
-pub spec fn is_no_later(shifts: [i128], other: [i128]) -> Bool {
-  shifts.size == other.size and every clock, shift in shifts { shift <= max(0, other[clock]) }
 }
 
 // Meets each request as far as those before it allow. Of the shifts that are left, returns those
@@ -88,24 +100,10 @@ pub spec fn keeps_held(is_held: [Bool], first: [i128], shifts: [i128]) -> Bool {
 // clocks where these have them.
 pub spec fn is_best_around(requests: [Request], is_held: [Bool], shifts: [i128]) -> Bool {
   every other: List<i128> {
-    if keeps_held(is_held, shifts, other) { is_no_worse(requests, shifts, other) }
+    if keeps_held(is_held, shifts, other) {
+      comes_no_nearer(requests, other, shifts) and moves_no_less(requests, other, shifts)
+    }
   }
-}
-
-// Says that `other` comes no nearer to meeting a request, except at the cost of an earlier one, and
-// that if it does as well by them all, it moves the clocks no less.
-pub spec fn is_no_worse(requests: [Request], shifts: [i128], other: [i128]) -> Bool {
-  (every at, request in requests {
-    if does_as_well(requests, at, other, shifts) {
-      shortfall(request, shifts) <= shortfall(request, other)
-    }
-  })
-    and if does_as_well(requests, requests.size, other, shifts) {
-      is_no_later(shifts, other)
-        and if is_no_later(other, shifts) {
-          every clock, shift in shifts { other[clock] <= shift }
-        }
-    }
 }
 
 // Chooses shifts as `choose_shifts` does, but with some clocks held where `first` put them.
@@ -115,7 +113,7 @@ pub fn choose_around(requests: [Request], is_held: [Bool], first: [Int], root: S
     and is_held[root]
     and first[root] == 0
   proved require every request in requests {
-    request.from < first.size and request.to < first.size and request.is_between_times()
+    request.from < first.size and request.to < first.size and request.has_room_for_shift()
   }
 
   claim result.size == first.size
@@ -134,7 +132,9 @@ pub fn choose_around(requests: [Request], is_held: [Bool], first: [Int], root: S
   })
 
   prove every other: List<i128> {
-    if keeps_held(is_held, shifts, other) { is_no_worse(requests, shifts, other) }
+    if keeps_held(is_held, shifts, other) {
+      comes_no_nearer(requests, other, shifts) and moves_no_less(requests, other, shifts)
+    }
   } by {
     merging_keeps_the_best(requests, merged, is_held, root, found, shifts, other)
   }
@@ -142,12 +142,9 @@ pub fn choose_around(requests: [Request], is_held: [Bool], first: [Int], root: S
   shifts
 }
 
-// Says that the gap is one that two times can have.
-pub spec fn Request.is_between_times(self) -> Bool { -(1 << 64) <= @gap <= 1 << 64 }
-
 // A held clock is a known distance from the root's, so this asks the same of the root's instead.
 fn Request.merged(self, is_held: [Bool], first: [Int], root: Size) -> Request {
-  proved require @from < is_held.size == first.size and @to < first.size and @is_between_times()
+  proved require @from < is_held.size == first.size and @to < first.size and @has_room_for_shift()
 
   match (is_held[@from], is_held[@to]) {
     (false, false) => self

@@ -93,7 +93,7 @@ fn find_requests(
   claim (result is none) == all_plausible(spans, tree, clocks, step)
   claim if result is some(asked) {
     asked == all_requests(spans, tree, clocks, step) and every request in asked {
-      request.from < clocks.count and request.to < clocks.count and request.is_between_times()
+      request.from < clocks.count and request.to < clocks.count and request.has_room_for_shift()
     }
   }
 

@@ -42,7 +42,7 @@ proof fn merging_keeps_the_best(
 
   require every clock, shift in shifts { is_held[clock] or shift == found[clock] }
   require meets_in_order(merged, found), moves_least(merged, root, found)
-  claim is_no_worse(requests, shifts, other)
+  claim comes_no_nearer(requests, other, shifts) and moves_no_less(requests, other, shifts)
 
   rival = List<i128>.filled_by(shifts.size, clock => if is_held[clock] {
     found[clock]

@@ -54,7 +54,7 @@ proof fn second_step_fits(
 
   fitting_meets_requests(spans, tree, on, :everything, other, spans.size)
   if not all_plausible(spans, tree, on, :everything) {
-    prove is_no_worse(asked, chosen, other)
+    prove comes_no_nearer(asked, other, chosen)
     fitting_meets_requests(spans, tree, on, :everything, chosen, spans.size)
   }
 }
