@@ -5,7 +5,7 @@ import ./background { find_foreground, is_foreground }
 import ./clocks { Clocks }
 import ./crossings {
   Step, all_plausible, all_requests, end_requests, follow_rules, has_foreground, heard_from,
-  is_first_step, seems_right, held_clocks, start_requests,
+  is_first_step, is_second_step, held_clocks, start_requests,
 }
 import ./inference { is_plausible }
 import ./interval { Interval }
@@ -13,6 +13,12 @@ import ./placement { recorded_interval }
 import ./requests { Request, choose_around, choose_shifts, does_as_well }
 import ./span { Problem, Span }
 import ./tree { Tree }
+
+// What both steps need to know about a trace.
+type Survey { spans: [Span], tree: read Tree, clocks: read Clocks, foreground: List<Bool> }
+  claim @spans.size == @tree.parents.size == @clocks.numbers.size == @foreground.size
+  claim has_usable_durations(@spans)
+  claim every at in 0..@spans.size { @foreground[at] == is_foreground(@spans, @tree, at) }
 
 // Says that no span ends before it starts, or lasts longer than an Int can hold.
 pub spec fn has_usable_durations(spans: [Span]) -> Bool {
@@ -41,101 +47,101 @@ pub fn find_shifts(spans: [Span], tree: Tree, clocks: Clocks) -> List<i128> fail
   }
 
   // One span's bad times can move any clock, so they're refused before they get another blamed.
-  recorded = spans.map(span => recorded_interval(span))
-  foreground = find_foreground(spans, tree)
+  for span in spans { _ = recorded_interval(span) }
 
-  root = clocks.numbers[tree.root]
-  first = if find_requests(spans, tree, clocks, :foreground, recorded, foreground) is some(asked) {
-    choose_shifts(asked, clocks.count, root)
-  } else {
-    List.filled(clocks.count, i128(0))
-  }
-
-  is_held = find_held(clocks, foreground)
-  prove is_first_step(spans, tree, clocks, first)
-  prove is_held == held_clocks(spans, tree, clocks)
-  prove every clock, shift in first {
-    has_foreground(spans, tree, clocks, clock) or shift == 0
-  } by {
-    leaves_the_rest_alone(spans, tree, clocks, first, clock)
-  }
-
-  if not is_held.has(false) { return first }
-
-  // A shift that doesn't fit gets the trace refused, wherever the other clocks go.
-  var held_at = List<Int>()
-  for shift in first { held_at.push(Int.of(shift) else return first) }
-
-  asked = find_requests(spans, tree, clocks, :everything, recorded, foreground) else return first
-  choose_around(asked, is_held, held_at, root)
+  survey = Survey { spans, tree, clocks, foreground: find_foreground(spans, tree) }
+  survey.second_step(survey.first_step())
 }
 
-// Returns what a step's crossings ask, or none if they're all plausible as they are.
-fn find_requests(
-  spans: [Span],
-  tree: Tree,
-  clocks: Clocks,
-  step: Step,
-  recorded: [Interval],
-  foreground: [Bool],
-) -> List<Request>? {
-  proved require spans.size
-      == tree.parents.size
-      == clocks.numbers.size
-      == recorded.size
-      == foreground.size
-    and every at, span in spans {
-      recorded[at].start == span.start
-        and recorded[at].end == span.end
-        and foreground[at] == is_foreground(spans, tree, at)
-    }
+// Returns the shifts that the foreground's crossings call for.
+fn Survey.first_step(self) -> List<i128> {
+  claim is_first_step(@spans, @tree, @clocks, result)
+  claim every clock, shift in result {
+    has_foreground(@spans, @tree, @clocks, clock) or shift == 0
+  } by {
+    leaves_the_rest_alone(@spans, @tree, @clocks, result, clock)
+  }
 
-  claim (result is none) == all_plausible(spans, tree, clocks, step)
-  claim if result is some(asked) {
-    asked == all_requests(spans, tree, clocks, step) and every request in asked {
-      request.from < clocks.count and request.to < clocks.count and request.has_room_for_shift()
+  if @are_plausible(:foreground) { return List.filled(@clocks.count, i128(0)) }
+  choose_shifts(@requests(:foreground), @clocks.count, @root_clock())
+}
+
+// Returns the shifts that all the crossings call for, with the held clocks where `first` put them.
+fn Survey.second_step(self, take first: List<i128>) -> List<i128> {
+  proved require first.size == @clocks.count and first[@clocks.numbers[@tree.root]] == 0
+  proved require every clock, shift in first {
+    has_foreground(@spans, @tree, @clocks, clock) or shift == 0
+  }
+
+  claim is_second_step(@spans, @tree, @clocks, first, result)
+
+  is_held = @find_held()
+  has_free_clock = is_held.has(false)
+
+  // A shift that doesn't fit gets the trace refused, wherever the other clocks go.
+  is_too_far = first.any(shift => Int.of(shift) is none)
+  if is_too_far or not has_free_clock or @are_plausible(:everything) { return first }
+  choose_around(@requests(:everything), is_held, first.map(shift => Int(shift)), @root_clock())
+}
+
+fn Survey.root_clock(self) -> Size { @clocks.numbers[@tree.root] }
+
+// Returns the parent of the span at `at`, if that span is a crossing which has a say in this step.
+fn Survey.parent_across(self, step: Step, at: Size) -> Size? {
+  proved require at < @spans.size
+  claim result == heard_from(@spans, @tree, @clocks, step, at)
+
+  if step == :foreground and not @foreground[at] { return none }
+  parent = try @tree.parents[at]
+  if @clocks.numbers[at] == @clocks.numbers[parent] { none } else { parent }
+}
+
+// Says that each of a step's crossings is plausible, with it and its parent as recorded.
+fn Survey.are_plausible(self, step: Step) -> Bool {
+  claim result == all_plausible(@spans, @tree, @clocks, step)
+
+  for at, span in @spans {
+    parent = @parent_across(step, at) else continue
+    child = Interval { start: span.start, end: span.end }
+    around = Interval { start: @spans[parent].start, end: @spans[parent].end }
+    if not is_plausible(child, 0, span.is_awaited, around) { return false }
+  }
+
+  true
+}
+
+// Returns what a step's crossings ask, in the order that it's granted.
+fn Survey.requests(self, step: Step) -> List<Request> {
+  claim result == all_requests(@spans, @tree, @clocks, step)
+  claim every request in result {
+    request.from < @clocks.count and request.to < @clocks.count and request.has_room_for_shift()
+  }
+
+  var starts = List<Request>(), ends = List<Request>()
+  for at, span in @spans {
+    invariant starts == start_requests(@spans, @tree, @clocks, step, at)
+    invariant ends == end_requests(@spans, @tree, @clocks, step, at)
+
+    parent = @parent_across(step, at) else continue
+    own = @clocks.numbers[at]
+    above = @clocks.numbers[parent]
+    starts.push(Request { from: above, to: own, gap: i128(@spans[parent].start) - span.start })
+    if span.is_awaited {
+      ends.push(Request { from: own, to: above, gap: i128(span.end) - @spans[parent].end })
     }
   }
 
-  var starts = List<Request>(), ends = List<Request>(), is_skewed = false
-  for at, span in spans {
-    invariant starts == start_requests(spans, tree, clocks, step, at)
-    invariant ends == end_requests(spans, tree, clocks, step, at)
-
-    invariant is_skewed == any earlier in 0..at {
-      heard_from(spans, tree, clocks, step, earlier) is some(parent)
-        and not seems_right(spans[earlier], spans[parent])
-    }
-
-    if step == :foreground and not foreground[at] { continue }
-    if tree.parents[at] is some(parent) and clocks.numbers[at] != clocks.numbers[parent] {
-      own = clocks.numbers[at]
-      above = clocks.numbers[parent]
-      starts.push(Request { from: above, to: own, gap: i128(spans[parent].start) - span.start })
-      if span.is_awaited {
-        ends.push(Request { from: own, to: above, gap: i128(span.end) - spans[parent].end })
-      }
-
-      if not is_plausible(recorded[at], 0, span.is_awaited, recorded[parent]) { is_skewed = true }
-    }
-  }
-
-  if is_skewed { starts + ends } else { none }
+  starts + ends
 }
 
 // Says of each clock whether it's held in the second step.
-fn find_held(clocks: Clocks, foreground: [Bool]) -> List<Bool> {
-  proved require foreground.size == clocks.numbers.size
-  claim result.size == clocks.count and every clock, is_held in result {
-    is_held
-      == (clock == clocks.unnamed
-        or any at, number in clocks.numbers { number == clock and foreground[at] })
+fn Survey.find_held(self) -> List<Bool> {
+  claim result == held_clocks(@spans, @tree, @clocks)
+
+  var is_held = List.filled_by(@clocks.count, clock => clock == @clocks.unnamed)
+  for at, number in @clocks.numbers {
+    if @foreground[at] { is_held[number] = true }
   }
 
-  var held = List.filled_by(clocks.count, clock => clock == clocks.unnamed)
-  for at, number in clocks.numbers {
-    if foreground[at] { held[number] = true }
-  }
-
-  held
+  is_held
 }
