@@ -1,6 +1,10 @@
 // A stretch of time, which includes its start but not its end.
 pub data Interval { start: Int, end: Int } where 0 <= i128(end) - start <= Int.max_value()
 
+// The longest that an Interval can last. Specs use this name because `Int.max_value()` is a call,
+// and one in a `proved require` can break an importer's release. See slow/release.sh.
+pub const max_duration = Int.max_value()
+
 pub fn Interval.duration(self) -> Int {
   // Other claims call this as the code does, so a slip here would otherwise go unnoticed.
   claim @start + result == @end

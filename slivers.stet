@@ -1,7 +1,7 @@
 // Folds a timeline's short segments into the ones before them.
-import ./interval { Interval }
+import ./interval { Interval, max_duration }
 import ./placement { Placement }
-import ./walk { Segment, covers_exactly, is_merged }
+import ./walk { Segment, covers_exactly, is_merged, is_unbroken }
 
 // Returns the span that README.md's rule gives this segment of the original timeline to.
 pub spec fn holder(
@@ -143,14 +143,13 @@ fn nearest_running(
   none
 }
 
-// Says what `is_timeline` tests, for the claims that an importer's release relies on.
+// Says what `is_timeline` tests, for the claims that an importer's release relies on. That release
+// fails if this builds an Interval to pass to `covers_exactly`. See slow/release.sh.
 pub spec fn forms_timeline(segments: [Segment], span_count: Int) -> Bool {
-  (every segment in segments {
-    segment.span < span_count and segment.during.start < segment.during.end
-  })
-    and (every i in 1..segments.size { segments[i - 1].during.end == segments[i].during.start })
+  is_unbroken(segments)
+    and (every segment in segments { segment.span < span_count })
     and if segments.size > 0 {
-      0 < segments[segments.size - 1].during.end - segments[0].during.start < 1 << 63
+      0 < segments[segments.size - 1].during.end - segments[0].during.start <= max_duration
     }
 }
 

@@ -8,7 +8,7 @@ import ./crossings {
   is_first_step, is_second_step, held_clocks, start_requests,
 }
 import ./inference { is_plausible }
-import ./interval { Interval }
+import ./interval { Interval, max_duration }
 import ./placement { recorded_interval }
 import ./requests { Request, choose_around, choose_shifts, does_as_well }
 import ./span { Problem, Span }
@@ -22,7 +22,7 @@ type Survey { spans: [Span], tree: read Tree, clocks: read Clocks, foreground: L
 
 // Says that no span ends before it starts, or lasts longer than an Int can hold.
 pub spec fn has_usable_durations(spans: [Span]) -> Bool {
-  every span in spans { 0 <= span.end - span.start < 1 << 63 }
+  every span in spans { 0 <= span.end - span.start <= max_duration }
 }
 
 // Says that the recorded times of the span that this problem names are unusable, for this reason.

@@ -24,11 +24,15 @@ pub spec fn is_nested(spans: [Span], tree: Tree, placements: [Placement]) -> Boo
   }
 }
 
-// Says that the segments run from the start of `whole` to its end, each beginning where the one
-// before it ended, and that none is empty.
-pub spec fn covers_exactly(timeline: [Segment], whole: Interval) -> Bool {
+// Says that each segment begins where the one before it ended, and that none is empty.
+pub spec fn is_unbroken(timeline: [Segment]) -> Bool {
   (every segment in timeline { segment.during.start < segment.during.end })
-    and (every i in 1..timeline.size { timeline[i - 1].during.end == timeline[i].during.start })
+    and every i in 1..timeline.size { timeline[i - 1].during.end == timeline[i].during.start }
+}
+
+// Says that the segments run unbroken from the start of `whole` to its end.
+pub spec fn covers_exactly(timeline: [Segment], whole: Interval) -> Bool {
+  is_unbroken(timeline)
     and if timeline.size == 0 {
       whole.start == whole.end
     } else {
