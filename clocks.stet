@@ -13,7 +13,8 @@ pub type Clocks {
   pub readonly named: List<Mention>,
   // The next number is for the clock of a root that names none. Otherwise no span is on it.
   pub readonly unnamed: Size,
-  // How many clocks there are, including the unnamed one.
+  // How many clocks there are, including the unnamed one. This and `unnamed` are fields, since
+  // calling methods for them would break an importer's release. See slow/release.sh.
   pub readonly count: Size,
   // The number of each span's clock.
   pub readonly numbers: List<Size>,

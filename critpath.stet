@@ -2,8 +2,9 @@
 
 pub module
 
-// An importer with this line proves the guards again, and can't use a `proved require` that
-// compares tuples, or calls ordinary code inside an `every`. slow/release.sh fails if one does.
+// An importer that rules out panics proves the guards again, and its release fails unless each
+// `proved require` here is plain. So neither those nor the specs that they use should compare
+// tuples or call ordinary code. The gate doesn't notice if one does, but slow/release.sh does.
 must not panic
 
 import ./blame { Trace }
@@ -43,9 +44,11 @@ pub data Analysis {
   clips: List<Clip>,
   // Where each span ended up, once it was corrected and clipped.
   placements: List<Placement>,
-  // Each named clock with its shift, even if that's 0, in order of first mention.
+  // Each named clock with its shift, even if that's 0, in order of first mention. `analyze` always
+  // sets it. The default is for programs that built an Analysis by hand before it was added.
   clocks: List<ClockShift> = [],
-  // Each span's parent, which is none for the root.
+  // Each span's parent, which is none for the root. It has a default for the same reason. Without
+  // it, `simplified` can't give a sliver to an ancestor.
   parents: List<Size?> = [],
 }
 

@@ -1,4 +1,5 @@
-// Folds a timeline's short segments into the ones before them.
+// Folds a timeline's short segments away. Each goes to the span before it if that was still
+// running, or else to that span's nearest ancestor that was.
 import ./interval { Interval, max_duration }
 import ./placement { Placement }
 import ./walk { Segment, covers_exactly, is_merged, is_unbroken }
@@ -137,7 +138,10 @@ fn nearest_running(
       == running_from(parents, placements, at, during, parents.size - climbed)
 
     if placements.get(at) is some(placed) and placed.clipped.contains(during) { return at }
-    at = try try parents.get(at)
+
+    // Parents that were written by hand may have no entry for this span, and the root's is none.
+    parent = try parents.get(at)
+    at = try parent
   }
 
   none

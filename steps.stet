@@ -68,6 +68,7 @@ fn Survey.first_step(self) -> List<i128> {
 
 // Returns the shifts that all the crossings call for, with the held clocks where `first` put them.
 fn Survey.second_step(self, take first: List<i128>) -> List<i128> {
+  // Requiring all of `is_first_step` would break an importer's release. See slow/release.sh.
   proved require first.size == @clocks.count and first[@clocks.numbers[@tree.root]] == 0
   proved require every clock, shift in first {
     has_foreground(@spans, @tree, @clocks, clock) or shift == 0

@@ -15,6 +15,8 @@ pub data Segment { span: Size, during: Interval }
 data Candidate { parent: Size, span: Size, during: Interval }
 
 // Says that there's a placement for each span, and that each child's is inside its parent's.
+// Calling `contains` here would pass the gate, but break an importer's release. See
+// slow/release.sh.
 pub spec fn is_nested(spans: [Span], tree: Tree, placements: [Placement]) -> Bool {
   spans.size == tree.parents.size == placements.size and every at, parent in tree.parents {
     if parent is some(above) {
@@ -220,7 +222,8 @@ pub proof fn is_inside_root(spans: [Span], tree: Tree, placements: [Placement], 
 }
 
 // Says that they're ordered by parent and then by end, and that of those which end together, the
-// one that the rule prefers comes last.
+// one that the rule prefers comes last. Comparing tuples here would pass the gate, but break an
+// importer's release. See slow/release.sh.
 spec fn are_in_order(candidates: [Candidate]) -> Bool {
   every later in 0..candidates.size {
     every earlier in 0..later {

@@ -27,7 +27,9 @@ spec fn Solver.only_pushed_by(self, clock: Int, before: [i128], after: [i128]) -
     }
 }
 
-// Says that each push that isn't final is in the queue, and that none there is over `level`.
+// Says that the queue is a heap, that each push that isn't final is in it, and that none there is
+// over `level`. Calling `is_heap` with `is_stronger` here would pass the gate, but break an
+// importer's release. See slow/release.sh.
 spec fn is_queued(queue: [Push], pushes: [i128], is_final: [Bool], level: Int) -> Bool {
   pushes.size == is_final.size
     and (every i in 1..queue.size { queue[i].amount <= queue[(i - 1) / 2].amount })

@@ -1,6 +1,7 @@
 #!/bin/sh
 # Releases programs that import the package and rule out panics, and runs them. Run it from the
-# package's folder after any change to a claim. It takes over a minute, so the gate leaves it out.
+# package's folder after any change to a claim, a spec function or a `proved require`. With an empty
+# cache it takes over a minute, so the gate leaves it out.
 set -eu
 
 package=$PWD
