@@ -1,16 +1,4 @@
-fn root(start: Int, end: Int) -> Span { Span { id: "root", start, end } }
-
-fn child(id: Str, parent: Str, start: Int, end: Int) -> Span { Span { id, parent, start, end } }
-
-fn background(id: Str, parent: Str, start: Int, end: Int) -> Span {
-  Span { id, parent, start, end, is_awaited: false }
-}
-
-fn path(spans: [Span]) -> Text {
-  analyze(spans).timeline
-    .map(segment => "{spans[segment.span].id} {segment.during.start}..{segment.during.end}")
-    .join(", ")
-}
+import ./tests/helpers { background, child, path, root }
 
 test "a root with no children is to blame for all of its time" {
   expect path([root(-5, 5)]) == "root -5..5"

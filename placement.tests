@@ -1,11 +1,9 @@
+import ./tests/helpers { child, root }
+
 fn place(spans: [Span]) -> List<Placement> {
   tree = Tree(spans)
   place_all(spans, tree, Clocks(spans, tree), none)
 }
-
-fn root(start: Int, end: Int) -> Span { Span { id: "root", start, end } }
-
-fn child(id: Str, parent: Str, start: Int, end: Int) -> Span { Span { id, parent, start, end } }
 
 // Returns the shift of a child whose parent ran from 100 to 200.
 fn child_shift(start: Int, end: Int, is_awaited: Bool = true) -> Int {

@@ -1,35 +1,6 @@
 // Tries traces that name their clocks.
 import critpath { Span, analyze }
-
-fn root(start: Int, end: Int, clock: Text? = none) -> Span {
-  Span { id: "root", start, end, clock }
-}
-
-fn child(id: Str, parent: Str, start: Int, end: Int, clock: Text? = none) -> Span {
-  Span { id, parent, start, end, clock }
-}
-
-fn background(id: Str, parent: Str, start: Int, end: Int, clock: Text? = none) -> Span {
-  Span { id, parent, start, end, clock, is_awaited: false }
-}
-
-fn path(spans: [Span]) -> Text {
-  analyze(spans).timeline
-    .map(segment => "{spans[segment.span].id} {segment.during.start}..{segment.during.end}")
-    .join(", ")
-}
-
-fn clocks(spans: [Span]) -> Text {
-  analyze(spans).clocks.map(clock => "{clock.name} {clock.shift}").join(", ")
-}
-
-fn corrections(spans: [Span]) -> Text {
-  analyze(spans).corrections.map(moved => "{spans[moved.span].id} {moved.shift}").join(", ")
-}
-
-fn clips(spans: [Span]) -> Text {
-  analyze(spans).clips.map(clip => "{spans[clip.span].id} {clip.lost}").join(", ")
-}
+import ./helpers { background, child, clips, clocks, corrections, path, root }
 
 test "calls in a row to one fast host move together, and each keeps its blame" {
   spans = [
