@@ -2,7 +2,7 @@
 import critpath { Span, analyze }
 import random
 import ./clock_model { is_background }
-import ./model { crowded_trace, on_clocks, random_trace }
+import ./generators { crowded_trace, on_clocks, random_trace }
 
 // Gives some of the background spans other times, from a tick out to far outside the trace.
 fn retimed(edit rng: random.Rng, spans: [Span]) -> List<Span> {

@@ -2,7 +2,7 @@
 import critpath { Problem, Span, analyze }
 import random
 import ./clock_model { shifts_by_clock }
-import ./model { crowded_trace, on_clocks, random_trace }
+import ./generators { crowded_trace, on_clocks, random_trace }
 
 const lowest = i128(Int.min_value())
 const highest = i128(Int.max_value())

@@ -1,14 +1,14 @@
-// Compares the package with a slow model, which tries shifts one by one and asks of each tick who
-// was to blame. It calls none of the package's code.
-import critpath { Analysis, Problem, Span, analyze }
-import random
-import ./clock_model { shifts_by_clock }
+// A slow model of the analysis, which tries shifts one by one and asks of each tick who was to
+// blame. It calls none of the package's code.
+import critpath { Problem, Span }
 
 fn position_of(spans: [Span], id: Str) -> Int {
   spans.find_where(span => span.id == id) else panic("no span has this id")
 }
 
-fn parent_of(spans: [Span], at: Int) -> Int? { spans[at].parent.map(id => position_of(spans, id)) }
+pub fn parent_of(spans: [Span], at: Int) -> Int? {
+  spans[at].parent.map(id => position_of(spans, id))
+}
 
 // Returns a span and its ancestors, nearest first.
 pub fn lineage(spans: [Span], at: Int) -> List<Int> {
@@ -16,7 +16,7 @@ pub fn lineage(spans: [Span], at: Int) -> List<Int> {
   [at] + lineage(spans, above)
 }
 
-fn model_shift(spans: [Span], at: Int) -> Int {
+pub fn model_shift(spans: [Span], at: Int) -> Int {
   above = parent_of(spans, at) else return 0
   inherited = model_shift(spans, above)
   from = spans[above].start + inherited
@@ -53,7 +53,7 @@ fn model_shift(spans: [Span], at: Int) -> Int {
 }
 
 // Returns the ticks in which a span and all of its ancestors were running.
-fn model_ticks(spans: [Span], shifts: [Int], at: Int) -> List<Int> {
+pub fn model_ticks(spans: [Span], shifts: [Int], at: Int) -> List<Int> {
   ticks = List.filled_by(spans[at].end - spans[at].start, n => spans[at].start + shifts[at] + n)
   above = parent_of(spans, at) else return ticks
   allowed = model_ticks(spans, shifts, above)
@@ -75,7 +75,7 @@ fn model_choice(spans: [Span], ticks: [List<Int>], at: Int, reached: Int) -> Int
 }
 
 // Returns who is to blame for each of a span's ticks, earliest first.
-fn model_blame(spans: [Span], ticks: [List<Int>], at: Int) -> List<Int> {
+pub fn model_blame(spans: [Span], ticks: [List<Int>], at: Int) -> List<Int> {
   start = ticks[at].first() else return []
   var blame = List.filled(ticks[at].size, at), reached = start + ticks[at].size
   while model_choice(spans, ticks, at, reached) is some(child) {
@@ -90,7 +90,7 @@ fn model_blame(spans: [Span], ticks: [List<Int>], at: Int) -> List<Int> {
 }
 
 // Returns who is to blame for each of the root's ticks, once the slivers have been folded away.
-fn model_simplified(
+pub fn model_simplified(
   spans: [Span],
   ticks: [List<Int>],
   root: Int,
@@ -112,155 +112,8 @@ fn model_simplified(
   simple
 }
 
-// Checks the timeline, the shares and the ranking against who is to blame for each tick.
-fn expect_blame(analysis: Analysis, blame: [Int], span_count: Size) {
-  expect analysis.timeline.map(segment => (Int(segment.span), segment.during.duration()))
-    == blame.chunks_by(span => span).map(run => (run[0], Int(run.size)))
-  expect analysis.shares == List.filled_by(span_count, at => Int(blame.count(span => span == at)))
-
-  var ranking = List<(Int, Int, F64)>()
-  for time in reverse 1..=blame.size {
-    for at in 0..span_count {
-      if blame.count(span => span == at) == time {
-        ranking.push((at, time, F64(time) / F64(blame.size)))
-      }
-    }
-  }
-
-  expect analysis.ranking().map(share => (Int(share.span), Int(share.time), share.fraction))
-    == ranking
-}
-
-fn expect_agreement(spans: [Span]) {
-  root = spans.find_where(span => span.parent is none) else panic("there's no root")
-  shifts = if spans.any(span => span.clock is not none) {
-    shifts_by_clock(spans).map(shift => Int(shift))
-  } else {
-    List.filled_by(spans.size, at => model_shift(spans, at))
-  }
-
-  ticks = List.filled_by(spans.size, at => model_ticks(spans, shifts, at))
-  blame = model_blame(spans, ticks, root)
-
-  analysis = analyze(spans)
-  expect analysis.placements.map(placed => placed.shift) == shifts
-  expect_blame(analysis, blame, spans.size)
-
-  for minimum in [1, 2, 3, 6, Int.max_value()] {
-    simple = analysis.simplified(minimum)
-    expect_blame(simple, model_simplified(spans, ticks, root, blame, minimum), spans.size)
-    expect Analysis { ..simple, timeline: analysis.timeline, shares: analysis.shares } == analysis
-    expect simple.timeline.first()?.during.start == ticks[root].first()
-  }
-
-  var corrections = List<(Int, Int)>(), losses = List<(Int, Int)>(), clocks = List<(Text, Int)>()
-  for at, span in spans {
-    if span.clock is some(name) { clocks.push_unique((name, shifts[at])) }
-    if parent_of(spans, at) is some(above) and shifts[at] != shifts[above] {
-      corrections.push((at, shifts[at]))
-    }
-
-    lost = span.end - span.start - ticks[at].size
-    if lost > 0 { losses.push((at, lost)) }
-  }
-
-  expect analysis.clocks.map(clock => (clock.name, clock.shift)) == clocks
-  expect analysis.corrections.map(entry => (Int(entry.span), entry.shift)) == corrections
-  expect analysis.clips.filter(clip => clip.lost > 0).map(clip => (Int(clip.span), clip.lost))
-    == losses
-}
-
-// Most children are about inside their parents and on their clocks, so that paths are long.
-pub fn random_trace(edit rng: random.Rng) -> List<Span> {
-  var spans: List<Span> = [Span { id: "0", start: -10, end: rng.between(-10, 30) }]
-  var skews: List<Int> = [0]
-  for at in 1..rng.between(1, 16) {
-    above = rng.below(at)
-    parent = spans[above]
-    skew = match rng.below(8) {
-      0 => rng.between(-60, 60)
-      1 => 0
-      else => skews[above]
-    }
-
-    length = parent.end - parent.start
-    start = parent.start - skews[above] + skew + rng.between(-1, length)
-    end = start + rng.between(0, if rng.chance(0.1) { length + 5 } else { length / 2 + 1 })
-    spans.push(Span { id: "{at}", parent: parent.id, start, end, is_awaited: rng.chance(0.85) })
-    skews.push(skew)
-  }
-
-  rng.shuffle(edit spans)
-  spans
-}
-
-test "random traces agree with the model" (seed: u64) {
-  var rng = random.new(seed)
-  expect_agreement(random_trace(edit rng))
-}
-
-// Each parent has several children in a few ticks, so that they overlap and tie at every level.
-pub fn crowded_trace(edit rng: random.Rng) -> List<Span> {
-  var spans: List<Span> = [Span { id: "0", start: 0, end: rng.between(8, 40) }]
-  for at in 1..30 {
-    parent = spans[rng.below(1 + at / 5)]
-    start = rng.between(parent.start, parent.end)
-    end = rng.between(start, parent.end)
-    spans.push(Span { id: "{at}", parent: parent.id, start, end, is_awaited: rng.chance(0.9) })
-  }
-
-  rng.shuffle(edit spans)
-  spans
-}
-
-test "crowded traces agree with the model" (seed: u64) {
-  var rng = random.new(seed)
-  for _ in 0..5 { expect_agreement(crowded_trace(edit rng)) }
-}
-
-// Records a trace on a few clocks, some of which are out. Not every span says which it's on.
-pub fn on_clocks(edit rng: random.Rng, spans: [Span]) -> List<Span> {
-  max_skew = [0, 2, 60][rng.below(3)]
-  skews = List.filled_by(rng.between(1, 6), _ => rng.between(-max_skew, max_skew))
-  spans.map(span => {
-    host = rng.below(skews.size)
-    Span {
-      ..span,
-      start: span.start + skews[host],
-      end: span.end + skews[host],
-      clock: if rng.chance(0.8) { "host {host}" } else { none },
-    }
-  })
-}
-
-test "traces that name their clocks agree with the model" (seed: u64) {
-  var rng = random.new(seed)
-  for spans in [random_trace(edit rng), crowded_trace(edit rng)] {
-    expect_agreement(on_clocks(edit rng, spans))
-  }
-}
-
-test "every small trace agrees with the model" {
-  var intervals = List<(Int, Int)>()
-  for start in -1..=4 {
-    for end in start..=4 { intervals.push((start, end)) }
-  }
-
-  parent = each("root", "a")
-  is_awaited = each(true, false)
-  for (a_start, a_end) in intervals {
-    for (start, end) in intervals {
-      expect_agreement([
-        Span { id: "root", start: 0, end: 3 },
-        Span { id: "a", parent: "root", start: a_start, end: a_end },
-        Span { id: "b", parent, start, end, is_awaited },
-      ])
-    }
-  }
-}
-
 // Says whether the list is one tree of spans that run forward.
-fn is_valid(spans: [Span]) -> Bool {
+pub fn is_valid(spans: [Span]) -> Bool {
   var reached = spans.filter(span => span.parent is none).map(span => span.id)
   if reached.size != 1 or spans.any(span => span.end < span.start) { return false }
   for _ in spans {
@@ -273,7 +126,7 @@ fn is_valid(spans: [Span]) -> Bool {
 }
 
 // Returns every problem that the list has. Any one of them may be reported.
-fn model_problems(spans: [Span]) -> List<Problem> {
+pub fn model_problems(spans: [Span]) -> List<Problem> {
   var problems = List<Problem>()
   roots = spans.filter(span => span.parent is none)
   if roots.is_empty() { problems.push(:no_root) }
@@ -293,24 +146,4 @@ fn model_problems(spans: [Span]) -> List<Problem> {
   }
 
   problems
-}
-
-test "every small list is accepted if it's a tree, or else refused for a problem that it has" {
-  // Each of the four spans can have no parent, any of the four, or one that's missing.
-  ids = ["a", "b", "c", each("d", "a")]
-  last_end = each(1, -1)
-  for choice in 0..6.pow(4) {
-    spans = List.filled_by(4, at => Span {
-      id: ids[at],
-      parent: ["a", "b", "c", "d", "lost"].get(choice / 6.pow(at) % 6).map(id => "{id}"),
-      start: 0,
-      end: if at == 3 { last_end } else { 1 },
-    })
-
-    if is_valid(spans) {
-      expect_agreement(spans)
-    } else {
-      expect analyze(spans) fails problem and model_problems(spans).has(problem)
-    }
-  }
 }

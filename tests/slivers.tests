@@ -3,8 +3,9 @@ import critpath { Analysis, Interval, Span, analyze }
 import random
 import sim
 import tasks
+import ./generators { crowded_trace, random_trace }
 import ./helpers { background, child, path, path_in, root }
-import ./model { crowded_trace, lineage, random_trace }
+import ./model { lineage }
 
 fn simple_path(spans: [Span], minimum: Int = 5) -> Text {
   path_in(spans, analyze(spans).simplified(minimum))
