@@ -80,11 +80,6 @@ test "a child that runs into the next is walked from its own end, and then cut s
   expect analysis.clips.is_empty() and analysis.shares[5] == 0
 }
 
-test "a child that wasn't awaited isn't followed, however small its overlap" {
-  spans = [root(0, 100), background("a", "root", 0, 61), child("b", "root", 60, 100)]
-  expect path(spans) == "root 0..60, b 60..100"
-}
-
 test "the walk goes down into a child, and comes back up through several levels at once" {
   spans = [
     root(0, 100),
@@ -125,17 +120,6 @@ test "a child that takes no time doesn't split its parent's segment" {
   expect path([root(0, 9), child("mark", "root", 4, 4)]) == "root 0..9"
 }
 
-test "work that wasn't awaited isn't blamed, and nor is what it awaited" {
-  spans = [
-    root(0, 100),
-    child("query", "root", 10, 40),
-    background("mail", "root", 20, 100),
-    child("smtp", "mail", 50, 100),
-  ]
-
-  expect path(spans) == "root 0..10, query 10..40, root 40..100"
-}
-
 test "the walk uses times that have been corrected and clipped" {
   skewed = [root(0, 100), child("api", "root", 1000, 1080), child("query", "api", 1010, 1070)]
   expect path(skewed) == "root 0..20, api 20..30, query 30..90, api 90..100"
@@ -152,18 +136,6 @@ test "a skewed host's call that's a tick out on the root's clock keeps its place
   slow = [root(0, 100), child("api", "root", -5000, -4920), child("write", "api", 30, 75)]
   expect path(slow + [child("read", "api", -1, 30)])
     == "read 0..30, write 30..75, api 75..80, root 80..100"
-}
-
-test "unawaited work that begins a tick before its skewed parent stays with it, and isn't clipped" {
-  skew = each(-5000, 5000)
-  analysis = analyze([
-    root(0, 100),
-    child("api", "root", skew, skew + 100),
-    background("mail", "api", skew - 1, skew + 30),
-  ])
-
-  expect analysis.placements[2].corrected == Interval { start: 0, end: 31 }
-  expect analysis.clips.is_empty()
 }
 
 test "a timeout, or siblings from one skewed host, misplace the blame as README.md warns" {

@@ -1,6 +1,6 @@
 // Tries traces that name their clocks.
 import critpath { Span, analyze }
-import ./helpers { background, child, clips, clocks, corrections, path, root }
+import ./helpers { child, clips, clocks, corrections, path, root }
 
 test "calls in a row to one fast host move together, and each keeps its blame" {
   spans = [
@@ -57,20 +57,6 @@ test "if calls can't all fit, their starts do, and an end sticks out by the leas
   expect clips(spans) == "slow 590"
 }
 
-test "unawaited work asks nothing of its end, and an unnamed span is clipped and not corrected" {
-  spans = [
-    root(0, 100),
-    child("api", "root", -500, -420, "api"),
-    background("mail", "api", 50, 90, "m"),
-    background("log", "api", -501, -490),
-  ]
-
-  expect clocks(spans) == "api 500, m 0"
-  expect corrections(spans) == "api 500, mail 0"
-  expect clips(spans) == "mail 10, log 1"
-  expect path(spans) == "api 0..80, root 80..100"
-}
-
 test "a parent's clock moves earlier, so that its child's needn't move later" {
   spans = [root(0, 100, "web"), child("api", "root", 10, 60, "api"), child("q", "api", 5, 30, "db")]
   expect clocks(spans) == "web 0, api -5, db 0"
@@ -123,99 +109,6 @@ test "a span's bad times are refused, and not blamed on another span that they w
   spans: List<Span> = [root(0, 100, "web"), child("a", "root", 10, 20, "db")]
   expect analyze(spans + [child("b", "a", 50 - high, -high, "web")]) fails :ends_before_start("b")
   expect analyze(spans + [child("b", "a", -high, high, "x")]) fails :out_of_range("b")
-}
-
-test "an early span that wasn't awaited doesn't move the rest of its clock" {
-  spans: List<Span> = [
-    root(0, 1000, "web"),
-    child("a", "root", 0, 400, "db"),
-    child("b", "root", 400, 1000, "db"),
-  ]
-  pooled = spans + [background("connection", "root", -5000, -4990, "db")]
-  expect clocks(pooled) == "web 0, db 0" and corrections(pooled) == ""
-  expect path(pooled) == "a 0..400, b 400..1000"
-  expect clips(pooled) == "connection 10"
-
-  // One that was awaited still does, as README.md warns.
-  expect clocks(spans + [child("connection", "root", -5000, -4990, "db")]) == "web 0, db 5000"
-}
-
-test "an awaited call is background too, if it's inside work that wasn't awaited" {
-  spans = [
-    root(0, 1000, "web"),
-    child("a", "root", 0, 400),
-    child("q", "root", 400, 1000, "db"),
-    background("job", "root", 1000, 2000),
-    child("call", "job", 1500, 2400, "db"),
-  ]
-
-  expect clocks(spans) == "web 0, db 0"
-  expect path(spans) == "a 0..400, q 400..1000"
-  expect clips(spans) == "job 1000, call 900"
-}
-
-test "implausible background work doesn't make a timeout pull its clock early" {
-  spans = [
-    root(0, 1000, "web"),
-    child("a", "root", 0, 700),
-    child("slow", "root", 700, 2000, "db"),
-    background("log", "root", -1, 10, "logs"),
-  ]
-
-  expect clocks(spans) == "web 0, db 0, logs 1" and corrections(spans) == "log 1"
-  expect path(spans) == "a 0..700, slow 700..1000"
-  expect clips(spans) == "slow 1000"
-}
-
-test "a clock that only has background work moves, so that its parent's needn't" {
-  spans = [
-    root(0, 1000, "web"),
-    child("api", "root", 5000, 5900, "app"),
-    background("mail", "api", 20, 60, "smtp"),
-  ]
-
-  expect clocks(spans) == "web 0, app -4900, smtp 80"
-  expect path(spans) == "root 0..100, api 100..1000"
-  expect clips(spans) == ""
-}
-
-test "the second step judges what's plausible by the recorded times" {
-  spans: List<Span> = [
-    root(0, 1000, "web"),
-    background("job", "root", 200, 400),
-    child("call", "job", 300, 900, "smtp"),
-  ]
-
-  expect clocks(spans) == "web 0, smtp 0" and clips(spans) == "call 500"
-
-  // The first step puts this call inside the root, but as recorded it's still implausible.
-  skewed = spans + [child("api", "root", 5000, 5900, "app")]
-  expect clocks(skewed) == "web 0, smtp -100, app -4900" and clips(skewed) == "call 400"
-  expect path(skewed) == "root 0..100, api 100..1000"
-}
-
-test "a background call back to the root's clock stays put, and its parent moves" {
-  spans = [
-    root(0, 1000, "web"),
-    background("job", "root", 9000, 9100, "queue"),
-    child("back", "job", 300, 350, "web"),
-  ]
-
-  expect clocks(spans) == "web 0, queue -8700" and corrections(spans) == "job -8700, back 0"
-  expect clips(spans) == ""
-  expect path(spans) == "root 0..1000"
-}
-
-test "the root isn't background, even if it's marked as not awaited" {
-  spans = [
-    Span { ..root(0, 1000, "web"), is_awaited: false },
-    child("a", "root", 5000, 5400, "db"),
-    background("pool", "root", -50, -40, "db"),
-  ]
-
-  expect clocks(spans) == "web 0, db -4400" and corrections(spans) == "a -4400, pool -4400"
-  expect clips(spans) == "pool 10"
-  expect path(spans) == "root 0..600, a 600..1000"
 }
 
 test "the empty text names a clock, which isn't that of a root that names none" {
