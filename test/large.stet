@@ -2,26 +2,12 @@
 // quadratic step.
 import critpath { Analysis, Span }
 import random
+import ./common { TooSlow, WrongAnswer, span, timed }
 
 const span_count = 1_000_000
-const epoch = 1_800_000_000_000_000_000  // This is in 2027, in nanoseconds.
-
-data WrongAnswer { shape: Text }
-data TooSlow { shape: Text }
-
-fn span(at: Int, parent: Int, start: Int, end: Int) -> Span {
-  Span {
-    id: "{at}",
-    parent: if at == 0 { none } else { "{parent}" },
-    start: epoch + start,
-    end: epoch + end,
-  }
-}
 
 fn check(shape: Str, spans: [Span], segment_count: Int, correction_count: Int, folded_count: Int) {
-  began = Clock.monotonic()
-  analysis = critpath.analyze(spans)
-  took = Clock.monotonic() - began
+  (analysis, took) = timed(() => critpath.analyze(spans))
   Console.print("{shape}: {took.ms()} ms")
   if analysis.timeline.size != segment_count or analysis.corrections.size != correction_count {
     fail WrongAnswer { shape }
@@ -40,9 +26,8 @@ fn check_simplifying(shape: Str, analysis: Analysis, minimum: Int, count: Int, l
   // The best of three counts, so that one pause on a busy machine doesn't fail the test.
   var best = 1h
   for _ in 0..3 {
-    began = Clock.monotonic()
-    simple = analysis.simplified(minimum)
-    best = min(best, Clock.monotonic() - began)
+    (simple, took) = timed(() => analysis.simplified(minimum))
+    best = min(best, took)
     if simple.timeline.size != count or simple.shares.sum() != analysis.shares.sum() {
       fail WrongAnswer { shape }
     }

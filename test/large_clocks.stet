@@ -2,22 +2,14 @@
 // the shifts.
 import critpath { Analysis, Span }
 import random
+import ./common { TooSlow, WrongAnswer, span, timed }
 
 // This leaves room for a slow, busy machine.
 const time_limit = 20s
 const long = 1_000_000_000_000
 
-data WrongAnswer { shape: Text }
-data TooSlow { shape: Text }
-
-fn span(at: Int, parent: Int, clock: Int, start: Int, end: Int) -> Span {
-  Span { id: "{at}", parent: if at == 0 { none } else { "{parent}" }, start, end, clock: "{clock}" }
-}
-
 fn check(shape: Str, spans: [Span], is_right: fn(Analysis) -> Bool) {
-  began = Clock.monotonic()
-  analysis = critpath.analyze(spans)
-  took = Clock.monotonic() - began
+  (analysis, took) = timed(() => critpath.analyze(spans))
   Console.print("{shape}, {spans.size} spans on {analysis.clocks.size} clocks: {took.ms()} ms")
   if took > time_limit { fail TooSlow { shape } }
 
@@ -31,8 +23,8 @@ fn check(shape: Str, spans: [Span], is_right: fn(Analysis) -> Bool) {
 
 // Returns a span for each clock, all children of the first, which leave their clocks very free.
 fn one_each(clock_count: Int) -> List<Span> {
-  var spans = List.filled_by(clock_count, at => span(at, 0, at, -long, long))
-  spans[0] = span(0, 0, 0, -3 * long, 3 * long)
+  var spans = List.filled_by(clock_count, at => span(at, 0, -long, long, clock: at))
+  spans[0] = span(0, 0, -3 * long, 3 * long, clock: 0)
   spans
 }
 
@@ -42,7 +34,7 @@ fn add_conflicts(edit spans: List<Span>, clock_count: Int, span_count: Int) {
   for at in spans.size..span_count {
     start = -long + rng.between(-1000, 1000)
     end = long + rng.between(-1000, 1000)
-    spans.push(span(at, rng.below(clock_count), rng.below(clock_count), start, end))
+    spans.push(span(at, rng.below(clock_count), start, end, clock: rng.below(clock_count)))
   }
 }
 
@@ -60,7 +52,7 @@ fn check_timeouts(span_count: Int, clock_count: Int) {
     a = rng.between(1, clock_count - 1)
     b = rng.between(1, clock_count - 1)
     reach = long + 1000 * at + rng.below(1000)
-    spans.push(span(at, min(a, b), max(a, b), -reach, reach))
+    spans.push(span(at, min(a, b), -reach, reach, clock: max(a, b)))
   }
 
   check("timeouts", spans, analysis => analysis.clips.size == span_count - clock_count)
@@ -74,7 +66,7 @@ fn check_ring(span_count: Int, clock_count: Int) {
     to = 1 + from % (clock_count - 1)
     margin = span_count - at
     skew = if from == 1 { long / 2 } else if to == 1 { -long / 2 } else { 0 }
-    spans.push(span(at, from, to, skew - long + margin, skew + long - margin))
+    spans.push(span(at, from, skew - long + margin, skew + long - margin, clock: to))
   }
 
   check("ring", spans, analysis => analysis.clips.is_empty())
@@ -83,10 +75,12 @@ fn check_ring(span_count: Int, clock_count: Int) {
 // The clocks are tied together in a row, but for one in the middle, which drifts. So each call to
 // that one moves half of the clocks.
 fn check_row(span_count: Int, clock_count: Int) {
-  var spans = List.filled_by(clock_count, at => span(at, at - 1, at, -long, long))
+  var spans = List.filled_by(clock_count, at => span(at, at - 1, -long, long, clock: at))
   middle = clock_count / 2
-  for at in middle..clock_count { spans[at] = span(at, at - 1, at, -long / 2, long / 2) }
-  for at in clock_count..span_count { spans.push(span(at, middle - 1, middle, -long - at, -at)) }
+  for at in middle..clock_count { spans[at] = span(at, at - 1, -long / 2, long / 2, clock: at) }
+  for at in clock_count..span_count {
+    spans.push(span(at, middle - 1, -long - at, -at, clock: middle))
+  }
 
   check("row", spans, analysis => analysis.clocks[clock_count - 1].shift == span_count - 1)
 }
@@ -97,7 +91,7 @@ fn check_drift(span_count: Int, clock_count: Int) {
   last = clock_count - 1
   add_conflicts(edit spans, last, span_count / 5)
   for at in spans.size..span_count {
-    spans.push(span(at, 1 + at % (last - 1), last, 0, long + 10_000 * at))
+    spans.push(span(at, 1 + at % (last - 1), 0, long + 10_000 * at, clock: last))
   }
 
   check("drift", spans, analysis => analysis.clips.all(clip => clip.span < span_count / 5))
@@ -110,7 +104,7 @@ fn check_deep(span_count: Int, clock_count: Int) {
   spans = List.filled_by(span_count, at => {
     clock = if at < clock_count { at } else { rng.below(clock_count) }
     margin = at * (2 * span_count - at)
-    span(at, at - 1, clock, skews[clock] - long + margin, skews[clock] + long - margin)
+    span(at, at - 1, skews[clock] - long + margin, skews[clock] + long - margin, clock)
   })
 
   check("deep", spans, analysis => analysis.clips.is_empty())
@@ -123,7 +117,7 @@ fn calls_between_hosts(span_count: Int, ppm: Int) -> List<Span> {
   var rng = random.new(1)
   skews = List.filled_by(host_count, _ => rng.between(-5_000_000, 5_000_000))
   drifts = List.filled_by(host_count, _ => rng.between(-ppm, ppm))
-  var spans: List<Span> = [span(0, 0, host_count, 0, 601_000_000)]
+  var spans: List<Span> = [span(0, 0, 0, 601_000_000, clock: host_count)]
   for at in 1..span_count {
     host = rng.below(host_count)
     depth = (at - 1) % 4
@@ -131,7 +125,7 @@ fn calls_between_hosts(span_count: Int, ppm: Int) -> List<Span> {
     seen = time + skews[host] + drifts[host] * time / 1_000_000
     start = seen + 1000 * depth + rng.below(500)
     end = seen + 50_000 - 1000 * depth - rng.below(500)
-    spans.push(span(at, if depth == 0 { 0 } else { at - 1 }, host, start, end))
+    spans.push(span(at, if depth == 0 { 0 } else { at - 1 }, start, end, clock: host))
   }
 
   spans
