@@ -7,19 +7,16 @@ pub module
 // tuples or call ordinary code. The gate doesn't notice if one does, but slow/release.sh does.
 must not panic
 
-import ./blame { Trace }
-import ./clocks { Clocks, names_a_clock }
-import ./crossings
-import ./inference
+import ./clocks { Clocks }
 import ./interval
 import ./placement
+import ./promises
 import ./report
-import ./shape
 import ./shares
 import ./slivers
 import ./span
 import ./steps { find_shifts }
-import ./tree { Tree, is_parent }
+import ./tree { Tree }
 import ./walk
 
 pub type Span = span.Span
@@ -56,118 +53,20 @@ pub data Analysis {
 pub fn analyze(spans: [Span]) -> Analysis fails Problem {
   claim terminates
 
-  // Just the valid traces are accepted, and a refusal names a fault that the trace really has.
-  claim if not names_a_clock(spans) {
-    succeeds
-      == (shape.is_one_tree(spans)
-        and placement.has_usable_times(spans, Tree(spans), Clocks(spans, Tree(spans)), none))
-  }
-
-  claim if names_a_clock(spans) {
-    succeeds
-      == (shape.is_one_tree(spans)
-        and clocks.are_few_enough(spans)
-        and steps.has_usable_durations(spans)
-        and placement.has_usable_times(
-          spans,
-          Tree(spans),
-          Clocks(spans, Tree(spans)),
-          find_shifts(spans, Tree(spans), Clocks(spans, Tree(spans))),
-        ))
-  }
-
-  claim if fails problem {
-    if not shape.is_one_tree(spans) {
-      shape.has_bad_shape(spans, problem)
-    } else if not names_a_clock(spans) {
-      placement.has_bad_times(spans, Tree(spans), Clocks(spans, Tree(spans)), none, problem)
-    } else if not clocks.are_few_enough(spans) {
-      clocks.has_too_many(spans, problem)
-    } else if not steps.has_usable_durations(spans) {
-      steps.has_bad_duration(spans, problem)
-    } else {
-      on = Clocks(spans, Tree(spans))
-      placement.has_bad_times(spans, Tree(spans), on, find_shifts(spans, Tree(spans), on), problem)
-    }
-  }
-
-  // The tree that the other claims speak of is the one that the ids describe.
-  claim if succeeds {
-    result.placements.size == spans.size
-      and result.parents == Tree(spans).parents
-      and every at, recorded in spans { is_parent(spans, recorded, Tree(spans).parents[at]) }
-  }
-
-  claim if succeeds {
-    every recorded in spans {
-      if recorded.parent is none {
-        walk.covers_exactly(result.timeline, Interval { start: recorded.start, end: recorded.end })
-      }
-    }
-  }
-
-  // With the claim above, this allows only one timeline.
-  claim if succeeds {
-    trace = Trace { spans, tree: Tree(spans), placements: result.placements }
-    walk.is_merged(result.timeline)
-      and every segment in result.timeline { walk.follows_rule(trace, segment) }
-  }
-
-  claim if succeeds {
-    every segment in result.timeline {
-      walk.is_fair(spans, Tree(spans), result.placements, segment)
-    }
-  }
-
-  claim if succeeds {
-    every segment in result.timeline {
-      walk.hides_no_child(spans, Tree(spans), result.placements, segment)
-    }
-  }
-
-  claim if succeeds and not names_a_clock(spans) {
-    every at in 0..spans.size {
-      inference.is_well_placed(spans, Tree(spans), result.placements, at)
-    }
-  }
-
-  claim if succeeds and names_a_clock(spans) {
-    on = Clocks(spans, Tree(spans))
-    shifts = find_shifts(spans, Tree(spans), on)
-    crossings.follow_rules(spans, Tree(spans), on, shifts) and every at in 0..spans.size {
-      clocks.is_on_its_clock(spans, Tree(spans), on.named, on.numbers, at)
-        and placement.is_placed(
-          spans,
-          Tree(spans),
-          result.placements,
-          at,
-          clocks.shift_of(on, shifts, at),
-        )
-    }
-  }
-
-  claim if succeeds {
-    result.shares.size == spans.size
-      and every at, time in result.shares { time == shares.time_blamed_on(result.timeline, at) }
-  }
-
-  claim if succeeds {
-    every recorded in spans {
-      if recorded.parent is none { result.shares.sum() == recorded.end - recorded.start }
-    }
-  }
-
-  claim if succeeds {
-    report.lists_corrections(Tree(spans), result.placements, result.corrections)
-  }
+  claim succeeds == promises.is_valid(spans)
+  claim if fails problem { promises.has_fault(spans, problem) }
+  claim if succeeds { promises.links_by_id(spans, Tree(spans), result) }
+  claim if succeeds { promises.places_by_rule(spans, Tree(spans), result) }
+  claim if succeeds { promises.covers_the_root(spans, result) }
+  claim if succeeds { promises.blames_by_rule(spans, Tree(spans), result) }
+  claim if succeeds { promises.blames_fairly(spans, Tree(spans), result) }
+  claim if succeeds { promises.adds_up(spans, result) }
+  claim if succeeds { promises.reports_every_change(spans, Tree(spans), result) }
 
   // This is how a caller that rules out panics knows that it can simplify the result.
   claim if succeeds {
     slivers.forms_timeline(result.timeline, result.placements.size)
   }
-
-  claim if succeeds { report.lists_clips(result.placements, result.clips) }
-  claim if succeeds { report.lists_clocks(spans, result.placements, result.clocks) }
 
   tree = Tree(spans)
   on_clocks = Clocks(spans, tree)
