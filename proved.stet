@@ -1,5 +1,5 @@
 // Laws about whole traces, which follow from the claims on `analyze`. Users can't import this file.
-part proofs/background, proofs/named_clocks, proofs/overlaps, proofs/slivers
+part proofs/background, proofs/good_clocks, proofs/named_clocks, proofs/overlaps, proofs/slivers
 
 import ./background { is_foreground }
 import ./blame { Trace }
@@ -62,31 +62,6 @@ pub spec fn all_agree(spans: [Span]) -> Bool {
       if child.parent == some(parent.id) { agrees_with(child, parent) }
     }
   }
-}
-
-proof fn is_unshifted(spans: [Span], tree: Tree, placements: [Placement], at: Int) {
-  require spans.size == tree.parents.size == placements.size, 0 <= at < spans.size
-  require every other in 0..spans.size { is_well_placed(spans, tree, placements, other) }
-  require every other, parent in tree.parents {
-    if parent is some(above) { agrees_with(spans[other], spans[above]) }
-  }
-
-  claim placements[at].shift == 0
-  decreases tree.depths[at]
-
-  if tree.parents[at] is some(parent) { is_unshifted(spans, tree, placements, parent) }
-}
-
-proof fn needs_no_shift(spans: [Span], tree: Tree, at: Int) {
-  require spans.size == tree.parents.size, 0 <= at < spans.size
-  require every other, parent in tree.parents {
-    if parent is some(above) { agrees_with(spans[other], spans[above]) }
-  }
-
-  claim total_shift(spans, tree, at) == 0
-  decreases tree.depths[at]
-
-  if tree.parents[at] is some(parent) { needs_no_shift(spans, tree, parent) }
 }
 
 // In a trace that names a clock, all spans on one clock move by the same amount, and those on the
@@ -213,41 +188,7 @@ pub proof fn background_times_change_no_blame(a: [Span], b: [Span]) {
     }
   }
 
-  if analyze(a) returns before
-      and analyze(b) returns after
-      and differ_only_in_background(a, Tree(a), b) {
-    one = Trace { spans: a, tree: Tree(a), placements: before.placements }
-    two = Trace { spans: b, tree: Tree(b), placements: after.placements }
-    have_the_same_tree(a, one.tree, b, two.tree)
-    prove names_a_clock(a) == names_a_clock(b)
-    if names_a_clock(a) {
-      a_on = Clocks(a, one.tree)
-      b_on = Clocks(b, two.tree)
-      have_the_same_clocks(one, a_on, two, b_on)
-      prove every at in 0..a.size {
-        if is_foreground(a, one.tree, at) { one.placements[at] == two.placements[at] }
-      } by {
-        is_shifted_alike(
-          one,
-          a_on,
-          find_shifts(a, one.tree, a_on),
-          two,
-          b_on,
-          find_shifts(b, two.tree, b_on),
-          at,
-        )
-      }
-    } else {
-      prove every at in 0..a.size {
-        if is_foreground(a, one.tree, at) { one.placements[at] == two.placements[at] }
-      } by {
-        is_placed_alike(one, two, at)
-      }
-    }
-
-    prove is_its_timeline(one, before.timeline), is_its_timeline(two, after.timeline)
-    timelines_agree(one, before.timeline, two, after.timeline)
-  }
+  background_moves_no_segment(a, b)
 }
 
 // Says that `b` is `a`, apart from the times of any background spans.
@@ -275,16 +216,7 @@ pub proof fn overlapped_child_is_followed(spans: [Span], child: Int, next: Int, 
   if analyze(spans) returns analysis {
     trace = Trace { spans, tree: Tree(spans), placements: analysis.placements }
     if passes_to(trace, analysis.timeline, step, next) and is_nearest_overlap(trace, child, next) {
-      prove is_nested(spans, trace.tree, trace.placements)
-      prove follows_rule(trace, analysis.timeline[step]),
-        follows_rule(trace, analysis.timeline[step - 1])
-      prove analysis.timeline[step - 1].during.start
-        < analysis.timeline[step - 1].during.end
-        == trace.start(next)
-      prove trace.culprit(trace.start(next)) == analysis.timeline[step].span
-      prove trace.culprit(trace.start(next) - 1) == analysis.timeline[step - 1].span
-      is_inside_root(spans, trace.tree, trace.placements, child)
-      hands_over(trace, trace.tree.root, trace.end(trace.tree.root), child, next)
+      segment_before_is_the_childs(trace, analysis.timeline, step, child, next)
     }
   }
 }

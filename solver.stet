@@ -66,13 +66,13 @@ pub fn grant_all(requests: [Request], clock_count: Size) -> List<i128> {
     invariant solver.searches <= at + (at + batch_size - 1) / batch_size * batch_size
     invariant every other: List<i128> {
       if other.size == clock_count {
-        respects(solver.gaps, other) == is_within(requests, missed, at, other)
+        respects(solver.gaps, other) == misses_no_more(requests, missed, at, other)
       }
     }
 
     invariant every other: List<i128> {
       every earlier in 0..at {
-        if other.size == clock_count and is_within(requests, missed, earlier, other) {
+        if other.size == clock_count and misses_no_more(requests, missed, earlier, other) {
           missed[earlier] <= shortfall(requests[earlier], other)
         }
       }

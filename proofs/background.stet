@@ -1,6 +1,48 @@
 // Follows two traces that differ only in their background's times, through each stage in turn.
 part of proved
 
+proof fn background_moves_no_segment(a: [Span], b: [Span]) {
+  claim if analyze(a) returns before and analyze(b) returns after {
+    if differ_only_in_background(a, Tree(a), b) { before.timeline == after.timeline }
+  }
+
+  if analyze(a) returns before
+      and analyze(b) returns after
+      and differ_only_in_background(a, Tree(a), b) {
+    one = Trace { spans: a, tree: Tree(a), placements: before.placements }
+    two = Trace { spans: b, tree: Tree(b), placements: after.placements }
+    have_the_same_tree(a, one.tree, b, two.tree)
+    prove names_a_clock(a) == names_a_clock(b)
+    if names_a_clock(a) {
+      a_on = Clocks(a, one.tree)
+      b_on = Clocks(b, two.tree)
+      have_the_same_clocks(one, a_on, two, b_on)
+      prove every at in 0..a.size {
+        if is_foreground(a, one.tree, at) { one.placements[at] == two.placements[at] }
+      } by {
+        clock_places_agree(
+          one,
+          a_on,
+          find_shifts(a, one.tree, a_on),
+          two,
+          b_on,
+          find_shifts(b, two.tree, b_on),
+          at,
+        )
+      }
+    } else {
+      prove every at in 0..a.size {
+        if is_foreground(a, one.tree, at) { one.placements[at] == two.placements[at] }
+      } by {
+        inferred_places_agree(one, two, at)
+      }
+    }
+
+    prove is_its_timeline(one, before.timeline), is_its_timeline(two, after.timeline)
+    timelines_agree(one, before.timeline, two, after.timeline)
+  }
+}
+
 // Says that the two traces have the same tree, and the same foreground.
 spec fn are_alike(a: [Span], a_tree: Tree, b: [Span], b_tree: Tree) -> Bool {
   a.size == a_tree.parents.size
@@ -32,7 +74,7 @@ proof fn is_foreground_in_both(a: [Span], a_tree: Tree, b: [Span], b_tree: Tree,
 }
 
 // Says that each span of the foreground ended up in the same place in both.
-spec fn are_placed_alike(a: Trace, b: Trace) -> Bool {
+spec fn have_same_foreground(a: Trace, b: Trace) -> Bool {
   are_alike(a.spans, a.tree, b.spans, b.tree)
     and a.placements.size == b.placements.size == a.spans.size
     and every at in 0..a.spans.size {
@@ -40,14 +82,14 @@ spec fn are_placed_alike(a: Trace, b: Trace) -> Bool {
     }
 }
 
-proof fn is_placed_alike(a: Trace, b: Trace, at: Int) {
+proof fn inferred_places_agree(a: Trace, b: Trace, at: Int) {
   require are_alike(a.spans, a.tree, b.spans, b.tree), is_foreground(a.spans, a.tree, at)
   require every other in 0..a.spans.size { is_well_placed(a.spans, a.tree, a.placements, other) }
   require every other in 0..b.spans.size { is_well_placed(b.spans, b.tree, b.placements, other) }
   claim a.placements[at] == b.placements[at]
   decreases a.depth(at)
 
-  if a.tree.parents[at] is some(parent) { is_placed_alike(a, b, parent) }
+  if a.tree.parents[at] is some(parent) { inferred_places_agree(a, b, parent) }
 }
 
 proof fn have_the_same_mentions(a: [Span], b: [Span], end: Int) {
@@ -131,7 +173,7 @@ spec fn is_placed_by_clock(trace: Trace, on: Clocks, shifts: [i128]) -> Bool {
   }
 }
 
-proof fn is_shifted_alike(
+proof fn clock_places_agree(
   a: Trace,
   a_on: Clocks,
   a_shifts: [i128],
@@ -163,12 +205,12 @@ proof fn is_shifted_alike(
     held_clocks(b.spans, b.tree, b_on)[b_on.numbers[at]]
 
   if a.tree.parents[at] is some(parent) {
-    is_shifted_alike(a, a_on, a_shifts, b, b_on, b_shifts, parent)
+    clock_places_agree(a, a_on, a_shifts, b, b_on, b_shifts, parent)
   }
 }
 
 proof fn follow_the_same_child(a: Trace, b: Trace, at: Int, reached: Int) {
-  require are_placed_alike(a, b), is_foreground(a.spans, a.tree, at)
+  require have_same_foreground(a, b), is_foreground(a.spans, a.tree, at)
   claim a.followed(at, reached) == b.followed(at, reached)
 
   prove every child in 0..a.spans.size {
@@ -180,7 +222,7 @@ proof fn follow_the_same_child(a: Trace, b: Trace, at: Int, reached: Int) {
 }
 
 proof fn blame_alike(a: Trace, b: Trace, at: Int, reached: Int, tick: Int) {
-  require are_placed_alike(a, b), is_foreground(a.spans, a.tree, at)
+  require have_same_foreground(a, b), is_foreground(a.spans, a.tree, at)
   claim a.culprit_from(at, reached, tick) == b.culprit_from(at, reached, tick)
   decreases (Int.max_value() - a.depth(at), max(reached - tick, 0))
 
@@ -205,7 +247,7 @@ spec fn is_its_timeline(trace: Trace, timeline: [Segment]) -> Bool {
 }
 
 proof fn timelines_agree(a: Trace, a_line: [Segment], b: Trace, b_line: [Segment]) {
-  require are_placed_alike(a, b), is_its_timeline(a, a_line), is_its_timeline(b, b_line)
+  require have_same_foreground(a, b), is_its_timeline(a, a_line), is_its_timeline(b, b_line)
   claim a_line == b_line
 
   prove every tick: Int { a.culprit(tick) == b.culprit(tick) } by {

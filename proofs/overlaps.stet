@@ -1,6 +1,26 @@
 // Shows that the rule in blame.stet follows a child that runs into the next one.
 part of proved
 
+proof fn segment_before_is_the_childs(
+  trace: Trace,
+  timeline: [Segment],
+  step: Int,
+  child: Int,
+  next: Int,
+) {
+  require is_nested(trace.spans, trace.tree, trace.placements), is_its_timeline(trace, timeline)
+  require passes_to(trace, timeline, step, next), is_nearest_overlap(trace, child, next)
+  claim is_within(trace, timeline[step - 1].span, child)
+
+  prove follows_rule(trace, timeline[step]), follows_rule(trace, timeline[step - 1])
+  prove timeline[step - 1].during.start < timeline[step - 1].during.end == trace.start(next)
+  prove trace.culprit(trace.start(next)) == timeline[step].span
+  prove trace.culprit(trace.start(next) - 1) == timeline[step - 1].span
+
+  is_inside_root(trace.spans, trace.tree, trace.placements, child)
+  hands_over(trace, trace.tree.root, trace.end(trace.tree.root), child, next)
+}
+
 // This follows the walk for the first tick of `next`. Until it reaches `next`, the tick before
 // takes the same route.
 proof fn hands_over(trace: Trace, at: Int, reached: Int, child: Int, next: Int) {

@@ -9,7 +9,7 @@ spec fn respects(gaps: [Map<Size, i128>], shifts: [i128]) -> Bool {
 }
 
 // Says that these shifts miss each of the first `count` requests by no more than `missed` allows.
-spec fn is_within(requests: [Request], missed: [Int], count: Int, shifts: [i128]) -> Bool {
+spec fn misses_no_more(requests: [Request], missed: [Int], count: Int, shifts: [i128]) -> Bool {
   count <= requests.size
     and count <= missed.size
     and every at in 0..count { shortfall(requests[at], shifts) <= missed[at] }
