@@ -78,7 +78,6 @@ pub proof fn each_clock_moves_as_one(spans: [Span], a: Int, b: Int) {
     on = Clocks(spans, tree)
     has_its_number(spans, tree, on, a)
     has_its_number(spans, tree, on, b)
-    has_its_number(spans, tree, on, tree.root)
   }
 }
 

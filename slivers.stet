@@ -95,6 +95,7 @@ pub fn fold(
       blames(folded, timeline[at].during, holder(timeline, parents, placements, minimum, at))
     }
 
+    // Only a holder is blamed, and only while it was running.
     invariant every kept in folded {
       kept.span < placements.size and any at in 0..done {
         holder(timeline, parents, placements, minimum, at) == kept.span

@@ -174,6 +174,7 @@ fn find_depths(spans: [Span], parents: [Size?]) -> List<Int> fails Problem {
 
   var depths = List<Int?>.filled(parents.size, none)
   for first in 0..parents.size {
+    // The depths that are known agree with one another, and include all before `first`.
     invariant are_consistent(parents, depths)
     invariant every at in 0..first { depths[at] is not none }
 

@@ -270,6 +270,8 @@ proof fn segments_agree(a: Trace, a_line: [Segment], b: Trace, b_line: [Segment]
   claim step < a_line.size and step < b_line.size and a_line[step] == b_line[step]
 
   if step > 0 { segments_agree(a, a_line, b, b_line, step - 1) }
+
+  // Neither segment runs past the root's end.
   if step < a_line.size { ends_inside(a_line, a.placements[a.tree.root].clipped, step) }
   if step < b_line.size { ends_inside(b_line, b.placements[b.tree.root].clipped, step) }
   prove a.culprit(a_line[step].during.start) == a_line[step].span,

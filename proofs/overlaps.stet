@@ -14,10 +14,7 @@ proof fn segment_before_is_the_childs(
 
   prove follows_rule(trace, timeline[step]), follows_rule(trace, timeline[step - 1])
   prove timeline[step - 1].during.start < timeline[step - 1].during.end == trace.start(next)
-  prove trace.culprit(trace.start(next)) == timeline[step].span
-  prove trace.culprit(trace.start(next) - 1) == timeline[step - 1].span
 
-  is_inside_root(trace.spans, trace.tree, trace.placements, child)
   hands_over(trace, trace.tree.root, trace.end(trace.tree.root), child, next)
 }
 
