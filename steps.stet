@@ -5,7 +5,7 @@ import ./background { find_foreground, is_foreground }
 import ./clocks { Clocks }
 import ./crossings {
   Step, all_plausible, all_requests, end_requests, follow_rules, has_foreground, heard_from,
-  is_first_step, is_second_step, held_clocks, start_requests,
+  held_clocks, is_first_step, is_second_step, start_requests,
 }
 import ./inference { is_plausible }
 import ./interval { Interval, max_duration }

@@ -110,7 +110,7 @@ test "the second step judges what's plausible by the recorded times" {
 
   expect clocks(spans) == "web 0, smtp 0" and clips(spans) == "call 500"
 
-  // The first step puts this call inside the root, but as recorded it's still implausible.
+  // The first step puts api inside the root, but as recorded it's still implausible.
   skewed = spans + [child("api", "root", 5000, 5900, "app")]
   expect clocks(skewed) == "web 0, smtp -100, app -4900" and clips(skewed) == "call 400"
   expect path(skewed) == "root 0..100, api 100..1000"
