@@ -1,10 +1,14 @@
 # critpath
 
-A Stet package that finds out why a request or a build took as long as it did. Give it a tree of
-timed, overlapping operations (*spans*). It corrects their clocks, finds the chain that determined
-the finish, and returns a timeline of who was responsible and each span's share of the delay.
+This is a Stet package that finds out why a request or a build took as long as it did. You give it a
+tree of timed, overlapping operations, which are called *spans*. It corrects their clocks, finds the
+chain that determined the finish, and returns a timeline of who was responsible and each span's
+share of the delay.
 
-Add it to your program with `stet add PATH/TO/THIS/FOLDER local/critpath`, and then:
+## Getting started
+Make a program with `stet new app tool empty`. In its folder, add the package with
+`stet add PATH/TO/THIS/FOLDER local/critpath`. Save this as src/main.stet, and run it with
+`stet run src/main.stet`.
 
 ```stet
 import local/critpath { Span }
@@ -42,12 +46,60 @@ api moved -990
 mail lost 300
 ```
 
-demo/main.stet is a longer example, which draws a chart. Build it with
+The query is most to blame. The api's times were outside the page's, so it was moved inside, along
+with its query. Nobody waited for the mail, so it gets no blame, and the part of it that outlasted
+the page was clipped.
+
+demo/main.stet is a longer example, which draws a chart. In this folder, build it with
 `stet build demo/main.stet -o tmp/demo`, and run tmp/demo.
 
+## What you can rely on
+It's proved that `analyze` never panics, and that it only refuses a trace for a fault that the trace
+really has. It's also proved that the timeline covers the root's duration exactly, that work which
+wasn't awaited never gets the blame, that a correction never changes a duration, and that whatever
+still sticks out is clipped and reported. [What's proved](#whats-proved) has the whole list.
+
+Its speed, and how well it recovers the true story from skewed clocks, are
+[only tested](#whats-only-tested). Times alone can't show who waited for whom, so read
+[Limits](#limits) before you act on a surprising answer.
+
+## Preparing your spans
+- Give each span its own `id`, and give each but the root the id of its `parent`. Times are Ints in
+  any one unit.
+- Set `is_awaited` to false if the parent carried on without waiting for the span.
+- If you know which host recorded each span, name it as the span's `clock`.
+- Any order is accepted, but if named clocks drift, list the spans by start time. In one run, that
+  left the clocks' errors spread over 3 ms, against 24 ms when the spans were listed by host.
+- If a span hasn't finished, give it the time of the snapshot as its `end`, and not the largest Int.
+  A span that ends there can't be moved later by even a tick, so the whole trace could be refused as
+  `out_of_range`.
+
+## Reading the result
+An `Analysis` refers to each span by its position in your list, so you can keep names and other
+details in a list beside it.
+
+| `Analysis` | What it holds |
+|-|-|
+| `timeline` | Who was responsible for each moment of the root's duration, earliest first |
+| `shares` | Each span's own time in the timeline, which leaves out its children's |
+| `ranking()` | The spans that got any blame, largest first, each with its `time` and `fraction` |
+| `corrections` | Each span that moved differently from its parent, with its whole `shift` |
+| `clips` | Each span that was clipped, awaited or not, with the time that it `lost` |
+| `placements` | Each span's `shift`, and its `corrected` and `clipped` times |
+| `clocks` | Each named clock's `name` and `shift`, even if that's 0, in order of first mention |
+| `parents` | Each span's parent, which is none for the root |
+| `simplified(minimum)` | A copy with the slivers folded out of its timeline, shares and ranking |
+| `can_be_simplified()` | True, unless you've broken the timeline by hand |
+
+`analyze` fails with a `Problem` if the list isn't one tree (`no_root`, `second_root`,
+`duplicate_id`, `unknown_parent`, `own_ancestor`), if a span `ends_before_start`, or if a duration,
+shift or corrected time doesn't fit in an Int (`out_of_range`). A trace may name 1,000 clocks, and
+the span that first mentions one more is refused as `too_many_clocks`. All but `no_root` hold a
+span's id.
+
 ## Naming clocks
-If you know which host recorded each span, name it as the span's `clock`. All the spans on one clock
-then move together, so calls to a skewed host keep their order and their blame.
+All the spans on one named clock move together, so calls to a skewed host keep their order and their
+blame.
 
 ```stet
 import local/critpath { Span }
@@ -113,40 +165,75 @@ query took 580
 page took 420
 ```
 
-## What goes in and what comes out
-Spans can be listed in any order, and times are Ints in any one unit. An `Analysis` refers to each
-span by its position in your list, so you can keep names and other details in a list beside it.
+## Limits
+Times can't prove who waited for whom. A child that really ran alongside the next one can be blamed
+if it was over half done, and skew of half a child's length or more can still hide it.
 
-| `Analysis` | What it holds |
-|-|-|
-| `timeline` | Who was responsible for each moment of the root's duration, earliest first |
-| `shares` | Each span's own time in the timeline, which leaves out its children's |
-| `ranking()` | The spans that got any blame, largest first, each with its `time` and `fraction` |
-| `corrections` | Each span that moved differently from its parent, with its whole `shift` |
-| `clips` | Each span that was clipped, awaited or not, with the time that it `lost` |
-| `placements` | Each span's `shift`, and its `corrected` and `clipped` times |
-| `clocks` | Each named clock's `name` and `shift`, even if that's 0, in order of first mention |
-| `parents` | Each span's parent, which is none for the root |
-| `simplified(minimum)` | A copy with the slivers folded out of its timeline, shares and ranking |
-| `can_be_simplified()` | True, unless you've broken the timeline by hand |
+A tick of overlap can hand the blame to a sibling that ran alongside. In a root of 0..1000 with a
+0..900, c 400..900 and b 900..1000, a is blamed for 0..900. If a ends at 901 instead, c has ended
+nearer to b's start, so c gets 400..900, the root gets 0..400, and a gets nothing.
 
-`analyze` fails with a `Problem` if the list isn't one tree (`no_root`, `second_root`,
-`duplicate_id`, `unknown_parent`, `own_ancestor`), if a span `ends_before_start`, or if a duration,
-shift or corrected time doesn't fit in an Int (`out_of_range`). A trace may name 1,000 clocks, and
-the span that first mentions one more is refused as `too_many_clocks`. All but `no_root` hold a
-span's id.
+Skew is inferred from the times alone, so a correction is a best guess. If `corrections` names a
+span on the path, its duration is right but its position may not be. Every shift is reported, but
+skew that leaves a child somewhere plausible isn't noticed.
 
-There's no limit on size or depth. These were measured on one core, and the memory includes the
-input. Simplifying two million segments takes under a tenth of a second.
+In a trace that names no clock, these cases can misplace the blame:
+
+- **Timeouts.** An awaited child that really outlived its parent looks skewed. If it's short enough
+  to fit, it's moved inside, and can take the blame for time before it really began.
+- **Siblings from one skewed host.** Those that land outside their parent are each moved to its
+  edge, and not as a group. They overlap there, so one can hide the others. Even a single skewed
+  child can overlap a sibling in this way.
+- **A skewed child that's longer than its parent,** even by a tick, looks like a timeout if it
+  begins during its parent. It's clipped where it is, and its parent is blamed for the time before.
+  In a root of 0..100, a child at 90..190 gets all of the blame, but one at 90..191 gets a tenth.
+- **A child that fits on the wrong clock.** One that sticks out of a skewed parent, even by a tick,
+  keeps its recorded times if those happen to be plausible. It's then left behind by its siblings,
+  which can hide it. If a parent at 500..1500 is moved to 0..1000, its child at 500..900 moves with
+  it, but one at 499..900 stays.
+
+Unawaited work under a parent whose clock is slow moves with that parent, unless it would then begin
+before it. So work that was really on the root's clock can be moved long past the end, and reported
+as wholly clipped. No blame changes.
+
+A trace that names a clock has these limits instead:
+
+- **An unnamed span's own skew isn't corrected.** It moves with its parent, and is clipped if it
+  sticks out. So name every span that another host recorded.
+- **A timeout can pull its clock early.** Once any crossing in its step is implausible, an awaited
+  one that really outlived its parent asks to end inside it, and everything on its clock moves too.
+  In the second step, a crossing that the first has put right still counts as implausible.
+- **One awaited span that begins too early can push its whole clock late,** by any amount. In a root
+  of 0..1000, one at -5000..-4990 moves its host by 5000, and the host's other calls are clipped
+  away with their blame. If nobody waited for it, mark it so, and it's only clipped itself.
+- **List order settles conflicts.** If timeouts or drift keep the requests from all being met, the
+  same spans in another order can get other shifts.
+
+A simplified timeline can still have short segments, since nobody is blamed for a time when they
+weren't running. A short gap between two long calls stays with their parent, so 200 calls of 10 each
+with a tick between them keep all 400 segments. With a minimum of 5, a 0..50, b 50..53, c 53..100
+still has three segments if a ended at 50, and the middle one is their parent's.
+
+A large minimum can change who ranks first. The time of many quick calls adds up in whoever takes
+it, which can be a parent that did nothing itself. To find the culprit, rank the original.
+
+`simplified` panics if you've built or edited the analysis so that its timeline has a gap, an
+overlap, an empty segment or a span with no placement, or lasts longer than an Int can hold.
+`can_be_simplified()` is false in just those cases.
+
+## Time and memory
+There's no limit on size or depth. Times vary by machine, and these are the ranges that have been
+measured, on one core. The memory includes the input. Simplifying two million segments takes under a
+tenth of a second.
 
 | Spans | Named clocks | Time | Memory |
 |-|-|-|-|
-| A million | None | About half a second | 330 MB |
-| A million | 100 | Under a second | 340 MB |
-| 10,000 | 1,000 | Under a quarter of a second | |
-| A million | 1,000, drifting by up to 20 parts in a million | 1 s, or 5 s if listed by host | 340 MB |
-| A million | 1,000, hardly drifting, so that few calls conflict | Up to 10 s | 410 MB |
-| A million | 1,000, in the slowest shape that's known | 16 s | |
+| A million | None | 0.3 to 1 s | 330 MB |
+| A million | 100 | 0.5 to 2 s | 340 MB |
+| 10,000 | 1,000 | About a quarter of a second at most | |
+| A million | 1,000, drifting by up to 20 parts in a million | 1 to 4 s, or 5 to 10 s if listed by host | 340 MB |
+| A million | 1,000, hardly drifting, so that few calls conflict | 10 to 22 s | 410 MB |
+| A million | 1,000, in the slowest shape that's known | 16 to 25 s | |
 
 ## Ruling out panics
 A program that imports the package can begin with either `must only panic explicitly` or
@@ -214,161 +301,87 @@ Whatever still sticks out, at either side, is clipped and reported.
 
 The shares and the ranking follow the new timeline. Everything else stays as it was.
 
-## Limits
-Times can't prove who waited for whom. A child that really ran alongside the next one can be blamed
-if it was over half done, and skew of half a child's length or more can still hide it.
-
-Skew is inferred from the times alone, so a correction is a best guess. If `corrections` names a
-span on the path, its duration is right but its position may not be. Every shift is reported, but
-skew that leaves a child somewhere plausible isn't noticed.
-
-In a trace that names no clock, these cases can misplace the blame:
-
-- **Timeouts.** An awaited child that really outlived its parent looks skewed. If it's short enough
-  to fit, it's moved inside, and can take the blame for time before it really began.
-- **Siblings from one skewed host.** Those that land outside their parent are each moved to its
-  edge, and not as a group. They overlap there, so one can hide the others. Even a single skewed
-  child can overlap a sibling in this way.
-- **A skewed child that's longer than its parent,** even by a tick, looks like a timeout if it
-  begins during its parent. It's clipped where it is, and its parent is blamed for the time before.
-  In a root of 0..100, a child at 90..190 gets all of the blame, but one at 90..191 gets a tenth.
-- **A child that fits on the wrong clock.** One that sticks out of a skewed parent, even by a tick,
-  keeps its recorded times if those happen to be plausible. It's then left behind by its siblings,
-  which can hide it. If a parent at 500..1500 is moved to 0..1000, its child at 500..900 moves with
-  it, but one at 499..900 stays.
-
-Unawaited work under a parent whose clock is slow moves with that parent, unless it would then begin
-before it. So work that was really on the root's clock can be moved long past the end, and reported
-as wholly clipped. No blame changes.
-
-A trace that names a clock has these limits instead:
-
-- **An unnamed span's own skew isn't corrected.** It moves with its parent, and is clipped if it
-  sticks out. So name every span that another host recorded.
-- **A timeout can pull its clock early.** Once any crossing in its step is implausible, an awaited
-  one that really outlived its parent asks to end inside it, and everything on its clock moves too.
-- **One awaited span that begins too early can push its whole clock late,** by any amount. In a root
-  of 0..1000, one at -5000..-4990 moves its host by 5000, and the host's other calls are clipped
-  away with their blame. If nobody waited for it, mark it so, and it's only clipped itself.
-- **List order settles conflicts.** If timeouts or drift keep the requests from all being met, the
-  same spans in another order can get other shifts.
-
-A simplified timeline can still have short segments, since nobody is blamed for a time when they
-weren't running. A short gap between two long calls stays with their parent, so 200 calls of 10 each
-with a tick between them keep all 400 segments. With a minimum of 5, a 0..50, b 50..53, c 53..100
-still has three segments if a ended at 50, and the middle one is their parent's.
-
-A large minimum can change who ranks first. The time of many quick calls adds up in whoever takes
-it, which can be a parent that did nothing itself. To find the culprit, rank the original.
-
-`simplified` panics if you've built or edited the analysis so that its timeline has a gap, an
-overlap, an empty segment or a span with no placement, or lasts longer than an Int can hold.
-`can_be_simplified()` is false in just those cases.
-
 ## What's proved
-For every list of spans, with times anywhere in an Int's range:
+These hold for every list of spans, with times anywhere in an Int's range. The rules about blame go
+by each span's corrected and clipped times.
 
-- `analyze` ends without a panic.
-- It accepts the list if it's one tree, it names at most 1,000 clocks, no span ends before it
-  starts, and every duration, final shift and corrected time fits in an Int. It refuses any other.
-  So a tree whose clocks agree is always accepted, if it names no more than that and its durations
-  are from 0 to the largest Int.
-- A `Problem` is one that the list really has, and the span that it names is one at fault.
+**Refusals.** `analyze` ends without a panic. It accepts a list just when it's one tree, it names at
+most 1,000 clocks, no span ends before it starts, and every duration, final shift and corrected time
+fits in an Int. A `Problem` is one that the list really has, and names a span that's at fault.
 
-Whenever `analyze` returns an analysis, these hold. The rules about blame go by each span's
-corrected and clipped times.
+**Blame.**
 
-- The timeline covers the root's duration exactly, with no gaps, overlaps or empty segments.
-- Each moment is blamed on the span that the walk in "How it decides" gives, with NOTES.md's rules
-  for ties and for children that take no time. Neighboring segments have different spans.
-- Work that wasn't awaited never gets the blame, and nor does anything inside it. The root always
-  counts as awaited.
-- Giving background spans other times changes neither the timeline nor the shares, so long as the
-  trace is still accepted.
-- A span is only blamed for time inside its clipped times. It's never blamed for the moment just
-  before one of its awaited children finished, unless that child took no time.
-- Say that a and b are awaited siblings, and a runs past b's start by under half of a's length. If
-  b's first moment is blamed on b, then the moment before is blamed on a, unless another awaited
-  sibling ended at least as near to b's start. Here, blame on a span includes anything inside it.
-- If an awaited child is over half done but still running when one of its parent's segments ends,
-  that segment is no longer than the time that the child had left.
-- A correction never changes a span's duration.
-- If, as recorded, no child begins before its parent and no awaited one ends after it, nothing
-  moves.
-- Each span is clipped to exactly the part that's inside its clipped parent. Every clip and every
-  correction is reported once with its amount, in the order of your list, and nothing else is.
-- `parents` has the position of the span that each one names as its parent.
-- Each of `shares` is that span's time in the timeline, and they add up to the root's duration.
-- `ranking()` has each span that got any blame once, with its share and that share's fraction of the
-  total. Larger shares come first, and equal ones are in the order of your list.
+- The timeline covers the root's duration exactly, with no gaps, overlaps or empty segments. Each
+  moment is blamed on the span that the walk in "How it decides" gives, with NOTES.md's rules for
+  ties and for children that take no time. Neighboring segments have different spans.
+- Background spans never get the blame. Giving them other times changes neither the timeline nor the
+  shares, so long as the trace is still accepted.
+- A span is only blamed while it was running, and never for the moment just before one of its
+  awaited children finished, unless that child took no time.
+- Say that an awaited span runs past the start of a sibling by under half of its own length, and the
+  blame passes to that sibling as it starts. Then the moment before is blamed on the first span or
+  on something inside it, unless another awaited sibling ended at least as near.
+- Each share is that span's time in the timeline, and they add up to the root's duration.
+  `ranking()` has each span that got any blame once, largest first, with ties in your list's order.
 
-If the trace names no clock:
+**Clocks.**
 
-- Each span moves by exactly the amount that step 1 of "How it decides" gives.
-- Once it's moved, no child begins before its parent, and an awaited child that's short enough is
-  inside it.
-- A child either moves with its parent, keeps its recorded times, or stops at its parent's edge.
-- An awaited child that fits in its parent moves as little as it can to be inside. That's measured
-  from its recorded times, or from where moving with its parent would put it, whichever is nearer.
-- A correction never leaves a child beginning further outside its parent than it was recorded.
-- A child that was recorded inside its parent moves just as its parent does.
+- Each span moves by exactly the amount that "How it decides" gives, and keeps its duration. If no
+  child was recorded beginning before its parent, and no awaited one ending after it, nothing moves.
+- Each span is clipped to exactly the part that's inside its clipped parent. Every correction, clip
+  and named clock is reported once with its amount, and nothing else is. `parents` matches the ids.
+- If no clock is named, no child is left beginning before its parent, or further outside it than it
+  was recorded. An awaited child that's short enough ends up inside its parent.
+- If any is named, all spans on one clock move by the same amount, and those on the root's never
+  move. If some shifts would meet all the requests of a step, the chosen ones do. The second step
+  only chooses among shifts that leave the held clocks where they are.
 
-If it names any:
-
-- All spans on one clock move by the same amount, and those on the root's clock never move.
-- The shifts follow the two steps and four rules in "With named clocks".
-- If some shifts would put every crossing that isn't background in its place, the chosen ones do. In
-  its place, it doesn't begin before its parent, or end after it if it was awaited.
-- If some shifts would put all the crossings in their places, without moving a clock that the first
-  step settled, the chosen ones do.
-- `clocks` has each named clock once, with its shift, in order of first mention.
-
-When that analysis is simplified, with any minimum:
+**Simplifying** an analysis from `analyze`, with any minimum.
 
 - `simplified` ends without a panic, and its result can be simplified again.
-- Each moment is blamed on the span that "When simplifying" gives, and neighboring segments have
-  different spans.
-- The timeline covers the root's duration exactly. Each share is that span's time in it, and they
-  add up to the root's duration. `ranking()` follows those shares as above.
-- Time in a segment that's at least the minimum stays with its span.
-- Work that wasn't awaited never gets the blame, and a span is only blamed for time inside its
-  clipped times, however often you simplify. The other promises about who is blamed are only for the
-  original.
-- Everything else is unchanged. A minimum of 1 or less changes nothing at all.
+- Each moment is blamed on the span that "When simplifying" gives, so time in a segment that's at
+  least the minimum stays with its span. The shares and the ranking follow, and nothing else
+  changes. A minimum of 1 or less changes nothing at all.
+- The timeline still covers the root's duration exactly. However often you simplify, background
+  spans get no blame, and a span is only blamed while it was running. The other promises about who
+  is blamed are only for the original.
 
-The claims are on `analyze`, `ranking` and `simplified` in critpath.stet, on `find_shifts` in
-steps.stet, and in proved.stet. Nothing in them is left to a check at run time. `simplified`
-does check the timeline that it's given, but one from `analyze` is proved to pass.
+The claims are in critpath.stet, promises.stet and proved.stet. Nothing in them is left to a check
+at run time. `simplified` does check the timeline that it's given, but one from `analyze` is proved
+to pass.
 
-**Where the proofs stop.**
-
+### Where the proofs stop
 - They show that the package follows "How it decides", and not that those rules find the true
   culprit (see Limits).
 - They don't promise that a child keeps its blame despite a small overlap, if a sibling ended
-  nearer. With a 0..901, c 400..900 and b 900..1000, a gets none, and its parent gets 0..400.
+  nearer.
 - They don't bound time or memory, and running out of memory isn't ruled out.
 - They take Stet's standard library as given, including its maps and sorts.
 - They compare the named clocks' shifts with every other choice that fits in 128 bits.
 - A `fraction` is the floating-point quotient, so the fractions may not add up to exactly 1.
 - If a trace has several faults, they don't say which is reported, except that a fault in its shape
-  comes first, and then too many clocks.
+  comes first, then too many clocks, and then a fault in its times.
 
 ## What's only tested
-- That the claims state the rules as they're meant. The whole analysis is also compared with a slow
-  model, which shares nothing with the code or the claims, on random, crowded and small traces,
-  and on the first two with named clocks. So is each of those once it's simplified.
-- That stretching a trace to the limits of an Int stretches its answers in the same way. Refusals
-  at those limits are also compared with a model that uses wider numbers.
-- That calls made one after another keep their shares when their clocks are slightly out, on
-  simulated requests, even if the host that makes them is seconds out.
-- That a million spans can be analyzed and ranked, whether they're deep, wide, skewed or
-  overlapping, and that a cycle that long is refused. Simplifying them takes no longer than
-  analyzing them did.
-- That calls in a row to one named host keep their whole shares, on simulated requests.
-- That a million spans on 100 clocks, or 100,000 on 1,000, take only seconds, with conflicts,
-  timeouts and drift. So do a million from 1,000 drifting hosts.
-- `Interval`'s `has` and `contains`, which some of the claims are worded with.
-- That a row of slivers, however long, leaves no more segments than the tree is deep.
-- That programs which import the package can be released, under either line against panics. That's
-  slow/release.sh, which takes over a minute, so it's run by hand.
-- The wording of each `Problem`, and that the examples above print what's shown.
+- The whole analysis is compared with a slow model, which shares nothing with the code or the
+  claims, to check that the claims state the rules as they're meant. That's done on random, crowded
+  and small traces, on the first two with named clocks, and on each of those once it's simplified.
+- Stretching a trace to the limits of an Int stretches its answers in the same way. Refusals at
+  those limits are also compared with a model that uses wider numbers.
+- On simulated requests, calls made one after another keep their shares when their clocks are
+  slightly out, even if the host that makes them is seconds out. Calls in a row to one named host
+  keep their whole shares.
+- A million spans can be analyzed and ranked, whether they're deep, wide, skewed or overlapping, and
+  a cycle that long is refused. Simplifying them takes no longer than analyzing them did.
+- A million spans on 100 clocks, or 100,000 on 1,000, take only seconds, with conflicts, timeouts
+  and drift. So do a million from 1,000 drifting hosts.
+- A row of slivers, however long, leaves no more segments than the tree is deep.
+- Programs that import the package can be released, under either line against panics.
+- Tests also check the wording of each `Problem`, that the examples above print what's shown, and
+  `Interval`'s `has` and `contains`, which some of the claims are worded with.
+
+## Changing the package
+Start with `analyze` in critpath.stet, which calls each stage in turn. NOTES.md has the rules that
+must always hold. Check a change with `stet prove --thorough` and `stet test --thorough --scripts`.
+If it touches a claim or a spec function, also run `sh slow/release.sh`, since nothing else checks
+that importers can still be released.
